@@ -1,0 +1,35 @@
+const percent = Bounds { low: 0, high: 100, mode: :reject }
+const sample = Bounds { low: -32_768, high: 32_767, mode: :clamp }
+const hour = Bounds { low: 1, high: 12, mode: :wrap }
+
+fn every_int(mode: Mode) -> Bounds { Bounds { low: Int.min_value(), high: Int.max_value(), mode } }
+
+test "a range needs at least one number" {
+  expect Bounds(5, 4, each(Mode.all)) fails EmptyRange { low: 5, high: 4 }
+  expect Bounds(5, 5, each(Mode.clamp, Mode.wrap)).convert(each(-9, 5, 6)) == 5
+}
+
+test "a range includes both its ends" {
+  expect percent.has(0) and percent.has(100)
+  expect not percent.has(-1) and not percent.has(101)
+}
+
+test "a number outside the range is rejected, clamped or wrapped" {
+  expect percent.convert(101) fails OutOfRange { value: 101, low: 0, high: 100 }
+  expect percent.convert(-1) fails OutOfRange { value: -1, low: 0, high: 100 }
+  expect sample.convert(40_000) == 32_767 and sample.convert(-40_000) == -32_768
+  expect hour.convert(13) == 1 and hour.convert(0) == 12 and hour.convert(-25) == 11
+}
+
+test "the widest integer types can be converted" {
+  expect every_int(:wrap).convert(u64.max_value()) == -1
+  expect every_int(:clamp).convert(u64.max_value()) == Int.max_value()
+  expect every_int(:wrap).convert(i128.max_value()) == -1
+  expect hour.convert(i128.min_value()) == 4
+}
+
+test "a failure says what went wrong" {
+  expect "{EmptyRange { low: 5, high: 4 }}" == "the range from 5 to 4 is empty"
+  expect "{OutOfRange { value: 101, low: 0, high: 100 }}"
+    == "101 is outside the range from 0 to 100"
+}
