@@ -60,6 +60,34 @@ pub fn Bounds.convert(self, value: i128) -> Int fails OutOfRange {
   }
 }
 
+// Returns a + b.
+pub fn Bounds.add(self, a: Int, b: Int) -> Int fails OutOfRange {
+  claim if @rejects(a + b) { fails } else { succeeds and result == @bound(a + b) }
+
+  @convert(i128(a) + b)
+}
+
+// Returns a - b.
+pub fn Bounds.sub(self, a: Int, b: Int) -> Int fails OutOfRange {
+  claim if @rejects(a - b) { fails } else { succeeds and result == @bound(a - b) }
+
+  @convert(i128(a) - b)
+}
+
+// Returns -a.
+pub fn Bounds.neg(self, a: Int) -> Int fails OutOfRange {
+  claim if @rejects(-a) { fails } else { succeeds and result == @bound(-a) }
+
+  @convert(-i128(a))
+}
+
+// Returns a * b.
+pub fn Bounds.mul(self, a: Int, b: Int) -> Int fails OutOfRange {
+  claim if @rejects(a * b) { fails } else { succeeds and result == @bound(a * b) }
+
+  @convert(i128(a) * b)
+}
+
 fn Bounds.wrap(self, value: i128) -> Int {
   claim result == @wrapped(value)
 

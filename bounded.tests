@@ -33,3 +33,34 @@ test "a failure says what went wrong" {
   expect "{OutOfRange { value: 101, low: 0, high: 100 }}"
     == "101 is outside the range from 0 to 100"
 }
+
+test "sums and products are bounded" {
+  expect percent.add(60, 40) == 100
+  expect percent.add(60, 41) fails OutOfRange { value: 101, .. }
+  expect percent.sub(3, 4) fails OutOfRange { value: -1, .. }
+  expect sample.add(30_000, 30_000) == 32_767 and sample.neg(-32_768) == 32_767
+  expect hour.add(11, 3) == 2 and hour.sub(1, 1) == 12 and hour.mul(5, 5) == 1
+}
+
+test "an operand isn't bounded before it's used" {
+  expect percent.sub(1000, 950) == 50
+  expect sample.add(100_000, -99_999) == 1
+}
+
+test "the order of clamped additions can matter" {
+  expect sample.add(sample.add(30_000, 10_000), -10_000) == 22_767
+  expect sample.add(sample.add(30_000, -10_000), 10_000) == 30_000
+}
+
+test "nothing overflows when the range is every Int" {
+  least = Int.min_value()
+  expect every_int(:reject).mul(least, least) fails OutOfRange(e) and e.value == i128(1) << 126
+  expect every_int(:clamp).neg(least) == Int.max_value()
+  expect every_int(:wrap).neg(least) == least
+}
+
+test "wrapping over every Int is the machine's own wrapping" (a: Int, b: Int) {
+  expect every_int(:wrap).add(a, b) == a +% b
+  expect every_int(:wrap).sub(a, b) == a -% b
+  expect every_int(:wrap).mul(a, b) == a *% b
+}

@@ -1,0 +1,77 @@
+// Compares the package with a slow model that does what SPEC.md says, in unlimited integers.
+import big { Integer }
+import bounded { Bounds, Mode, OutOfRange }
+
+// How a call ended. A rejection has the true result, and the ends of the range.
+type Outcome = number(Integer) | rejected(Integer, Int, Int)
+
+fn unlimited(n: i128) -> Integer { Integer.from_i128(n) }
+
+fn model_convert(bounds: Bounds, exact: Integer) -> Outcome {
+  low = unlimited(bounds.low)
+  high = unlimited(bounds.high)
+  is_below = exact.compare(low) < 0
+  if not is_below and exact.compare(high) <= 0 { return :number(exact) }
+
+  match bounds.mode {
+    :reject => :rejected(exact, bounds.low, bounds.high)
+    :clamp => :number(if is_below { low } else { high })
+    :wrap => {
+      turns = exact.sub(low).div_rem_floor(high.sub(low).add_int(1)) else panic("an empty range")
+      :number(low.add(turns.remainder))
+    }
+  }
+}
+
+fn outcome(call: fn() -> Int fails OutOfRange) -> Outcome {
+  number = call() catch e { return :rejected(unlimited(e.value), e.low, e.high) }
+  :number(unlimited(number))
+}
+
+fn check_arithmetic(bounds: Bounds, a: Int, b: Int) {
+  expect outcome(() => bounds.add(a, b)) == model_convert(bounds, unlimited(a).add_int(b))
+  expect outcome(() => bounds.sub(a, b)) == model_convert(bounds, unlimited(a).sub_int(b))
+  expect outcome(() => bounds.mul(a, b)) == model_convert(bounds, unlimited(a).mul_int(b))
+  expect outcome(() => bounds.neg(a)) == model_convert(bounds, unlimited(a).neg())
+}
+
+// Every range whose ends are among these numbers, in every mode.
+fn bounds_between(ends: [Int]) -> List<Bounds> {
+  var all = List<Bounds>()
+  for low in ends {
+    for high in ends.filter(end => end >= low) {
+      for mode in Mode.all { all.push(Bounds { low, high, mode }) }
+    }
+  }
+
+  all
+}
+
+const small = [-4, -3, -2, -1, 0, 1, 2, 3, 4]
+const least = Int.min_value()
+const most = Int.max_value()
+const extreme = [least, least + 1, -(1 << 32), -1, 0, 2, 1 << 32, most - 1, most]
+
+test "conversion matches the model" (bounds: Bounds, value: i128) {
+  expect outcome(() => bounds.convert(value)) == model_convert(bounds, unlimited(value))
+}
+
+test "conversion matches the model at the ends of an i128" {
+  value = each(i128.min_value(), i128.min_value() + 1, i128.max_value() - 1, i128.max_value())
+  for bounds in bounds_between(extreme) {
+    expect outcome(() => bounds.convert(value)) == model_convert(bounds, unlimited(value))
+  }
+}
+
+test "arithmetic matches the model" (bounds: Bounds, a: Int, b: Int) {
+  check_arithmetic(bounds, a, b)
+}
+
+test "arithmetic matches the model on all small and all extreme cases" {
+  numbers = each(small, extreme)
+  for bounds in bounds_between(numbers) {
+    for a in numbers {
+      for b in numbers { check_arithmetic(bounds, a, b) }
+    }
+  }
+}
