@@ -21,12 +21,19 @@ pub data EmptyRange { low: Int, high: Int }
 // The true result was `value`, which bounds from `low` to `high` rejected.
 pub data OutOfRange { value: i128, low: Int, high: Int }
 
+// The divisor was 0. That's an error in every mode.
+pub data DivisionByZero {}
+
 EmptyRange is Shown {
   fn text(self) -> Text { "the range from {@low} to {@high} is empty" }
 }
 
 OutOfRange is Shown {
   fn text(self) -> Text { "{@value} is outside the range from {@low} to {@high}" }
+}
+
+DivisionByZero is Shown {
+  fn text(self) -> Text { "division by zero" }
 }
 
 // Makes bounds from numbers that are only known at run time. A constant can be written as a record.
@@ -88,6 +95,46 @@ pub fn Bounds.mul(self, a: Int, b: Int) -> Int fails OutOfRange {
   @convert(i128(a) * b)
 }
 
+// Returns a / divisor, rounded by the given rule before it's bounded.
+pub fn Bounds.div(self, a: Int, divisor: Int, rounding: Round) -> Int
+    fails DivisionByZero | OutOfRange {
+  spec exact = quotient(a, divisor, rounding)
+
+  claim if divisor == 0 { fails DivisionByZero }
+  claim if divisor != 0 {
+    if @rejects(exact) { fails OutOfRange } else { succeeds and result == @bound(exact) }
+  }
+
+  @mul_div(a, 1, divisor, rounding)
+}
+
+// Returns a * b / divisor. The whole product is kept, however large it is, and the quotient is
+// rounded once, before it's bounded.
+pub fn Bounds.mul_div(self, a: Int, b: Int, divisor: Int, rounding: Round) -> Int
+    fails DivisionByZero | OutOfRange {
+  spec exact = quotient(a * b, divisor, rounding)
+
+  claim if divisor == 0 { fails DivisionByZero }
+  claim if divisor != 0 {
+    if @rejects(exact) { fails OutOfRange } else { succeeds and result == @bound(exact) }
+  }
+
+  if divisor == 0 { fail DivisionByZero {} }
+  @convert(divide(i128(a) * b, divisor, rounding))
+}
+
+// A product of two Ints.
+type Product = i128 where -(1 << 126) <= it <= 1 << 126
+
+fn divide(dividend: Product, divisor: Int, rounding: Round) -> i128 {
+  require divisor != 0
+  claim result == quotient(dividend, divisor, rounding)
+
+  // With a positive divisor, div_round always has an answer.
+  top = if divisor < 0 { -dividend } else { dividend }
+  top.div_round(i128(divisor).abs(), rounding) else never
+}
+
 fn Bounds.wrap(self, value: i128) -> Int {
   claim result == @wrapped(value)
 
@@ -118,4 +165,30 @@ pub spec fn Bounds.bound(self, exact: Int) -> Int {
 // The number in the range that's a whole number of turns away from `exact`.
 pub spec fn Bounds.wrapped(self, exact: Int) -> Int {
   @low + (exact - @low).floor_mod(@high - @low + 1)
+}
+
+// The fraction dividend / divisor, rounded to an integer.
+pub spec fn quotient(dividend: Int, divisor: Int, rounding: Round) -> Int {
+  require divisor != 0
+
+  top = if divisor < 0 { -dividend } else { dividend }
+  bottom = if divisor < 0 { -divisor } else { divisor }
+  below = top.floor_div(bottom)
+  rest = top - below * bottom
+  if rest == 0 { return below }
+
+  above = below + 1
+  toward_zero = if top < 0 { above } else { below }
+  away_from_zero = if top < 0 { below } else { above }
+  nearest = if 2 * rest < bottom { below } else { above }
+  is_tie = 2 * rest == bottom
+  match rounding {
+    :floor => below
+    :ceiling => above
+    :down => toward_zero
+    :up => away_from_zero
+    :half_down => if is_tie { toward_zero } else { nearest }
+    :half_up => if is_tie { away_from_zero } else { nearest }
+    :half_even => if is_tie and below % 2 == 0 { below } else { nearest }
+  }
 }

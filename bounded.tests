@@ -64,3 +64,52 @@ test "wrapping over every Int is the machine's own wrapping" (a: Int, b: Int) {
   expect every_int(:wrap).sub(a, b) == a -% b
   expect every_int(:wrap).mul(a, b) == a *% b
 }
+
+// These are 2.5, 3.5, 2.4 and 2.6, and then their negatives, in tenths.
+const tenths = [25, 35, 24, 26, -25, -35, -24, -26]
+
+table rounded_tenths(rounding: Round) -> [Int; 8] {
+  :floor     => [2, 3, 2, 2, -3, -4, -3, -3]
+  :ceiling   => [3, 4, 3, 3, -2, -3, -2, -2]
+  :down      => [2, 3, 2, 2, -2, -3, -2, -2]
+  :up        => [3, 4, 3, 3, -3, -4, -3, -3]
+  :half_down => [2, 3, 2, 3, -2, -3, -2, -3]
+  :half_up   => [3, 4, 2, 3, -3, -4, -2, -3]
+  :half_even => [2, 4, 2, 3, -2, -4, -2, -3]
+}
+
+test "each rule rounds as it says, whatever the divisor's sign" {
+  rounding = each(Round.all)
+  sign = each(1, -1)
+  for i, n in tenths {
+    expect sample.div(sign * n, sign * 10, rounding) == rounded_tenths(rounding)[i]
+  }
+}
+
+test "a quotient is rounded before it's bounded" {
+  expect percent.div(201, 2, :floor) == 100
+  expect percent.div(201, 2, :ceiling) fails OutOfRange { value: 101, .. }
+  expect percent.div(-1, 3, :down) == 0
+  expect hour.div(25, 2, :half_up) == 1
+}
+
+test "dividing by zero is an error in every mode" {
+  bounds = every_int(each(Mode.all))
+  a = each(-1, 0, 1)
+  expect bounds.div(a, 0, :floor) fails DivisionByZero
+  expect bounds.mul_div(a, 0, 0, :floor) fails DivisionByZero
+  expect "{DivisionByZero {}}" == "division by zero"
+}
+
+test "the least Int can be divided by -1" {
+  least = Int.min_value()
+  expect every_int(:reject).div(least, -1, :down) fails OutOfRange(e) and e.value == i128(1) << 63
+  expect every_int(:clamp).div(least, -1, :down) == Int.max_value()
+  expect every_int(:wrap).div(least, -1, :down) == least
+}
+
+test "multiply-then-divide keeps the whole product" {
+  n = each(Int.min_value(), Int.max_value())
+  expect every_int(:reject).mul_div(n, n, n, each(Round.all)) == n
+  expect percent.mul_div(1 << 62, 100, 1 << 62, :floor) == 100
+}

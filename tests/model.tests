@@ -1,9 +1,9 @@
 // Compares the package with a slow model that does what SPEC.md says, in unlimited integers.
 import big { Integer }
-import bounded { Bounds, Mode, OutOfRange }
+import bounded { Bounds, DivisionByZero, Mode, OutOfRange }
 
 // How a call ended. A rejection has the true result, and the ends of the range.
-type Outcome = number(Integer) | rejected(Integer, Int, Int)
+type Outcome = number(Integer) | rejected(Integer, Int, Int) | division_by_zero
 
 fn unlimited(n: i128) -> Integer { Integer.from_i128(n) }
 
@@ -23,8 +23,19 @@ fn model_convert(bounds: Bounds, exact: Integer) -> Outcome {
   }
 }
 
-fn outcome(call: fn() -> Int fails OutOfRange) -> Outcome {
-  number = call() catch e { return :rejected(unlimited(e.value), e.low, e.high) }
+fn model_divide(bounds: Bounds, dividend: Integer, divisor: Int, rounding: Round) -> Outcome {
+  exact = dividend.div_rounded(unlimited(divisor), rounding) else return :division_by_zero
+  model_convert(bounds, exact)
+}
+
+fn outcome(call: fn() -> Int fails DivisionByZero | OutOfRange) -> Outcome {
+  number = call() catch problem {
+    return match problem {
+      DivisionByZero(_) => :division_by_zero
+      OutOfRange(e) => :rejected(unlimited(e.value), e.low, e.high)
+    }
+  }
+
   :number(unlimited(number))
 }
 
@@ -33,6 +44,13 @@ fn check_arithmetic(bounds: Bounds, a: Int, b: Int) {
   expect outcome(() => bounds.sub(a, b)) == model_convert(bounds, unlimited(a).sub_int(b))
   expect outcome(() => bounds.mul(a, b)) == model_convert(bounds, unlimited(a).mul_int(b))
   expect outcome(() => bounds.neg(a)) == model_convert(bounds, unlimited(a).neg())
+}
+
+fn check_division(bounds: Bounds, a: Int, b: Int, divisor: Int, rounding: Round) {
+  expect outcome(() => bounds.div(a, divisor, rounding))
+    == model_divide(bounds, unlimited(a), divisor, rounding)
+  expect outcome(() => bounds.mul_div(a, b, divisor, rounding))
+    == model_divide(bounds, unlimited(a).mul_int(b), divisor, rounding)
 }
 
 // Every range whose ends are among these numbers, in every mode.
@@ -72,6 +90,22 @@ test "arithmetic matches the model on all small and all extreme cases" {
   for bounds in bounds_between(numbers) {
     for a in numbers {
       for b in numbers { check_arithmetic(bounds, a, b) }
+    }
+  }
+}
+
+test "division matches the model" (bounds: Bounds, a: Int, b: Int, divisor: Int, rounding: Round) {
+  check_division(bounds, a, b, divisor, rounding)
+}
+
+test "division matches the model on all small and all extreme operands" {
+  numbers = each(small, extreme)
+  rounding = each(Round.all)
+  for bounds in bounds_between([least, -2, most]) {
+    for a in numbers {
+      for b in numbers {
+        for divisor in numbers { check_division(bounds, a, b, divisor, rounding) }
+      }
     }
   }
 }
