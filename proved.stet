@@ -21,8 +21,9 @@ pub proof fn clamping_gives_the_nearest(bounds: Bounds, exact: Int, other: Int) 
 
 // Going round the range any whole number of times ends where it began.
 pub proof fn wrapping_drops_whole_turns(bounds: Bounds, start: Int, turns: Int) {
-  require bounds.mode == :wrap, bounds.low <= start <= bounds.high
-  claim bounds.bound(start + turns * (bounds.high - bounds.low + 1)) == start
+  require bounds.low <= start <= bounds.high
+  claim bounds.wrapped(start + turns * size(bounds)) == start
+  claim if bounds.mode == :wrap { bounds.bound(start + turns * size(bounds)) == start }
 }
 
 // Each rule rounds as its name says. The error is measured in units of 1 / divisor, and is positive
@@ -66,5 +67,86 @@ pub proof fn a_share_is_within_its_amount(
   claim bounds.mul_div(amount, part, whole, rounding) returns share
     and min(amount, 0) <= share <= max(amount, 0)
 }
+
+// Any calculation that's made of additions, subtractions, negations and multiplications. A chain is
+// one in which every second operand is a number.
+pub type Formula =
+  | number(Int)
+  | sum(Formula, Formula)
+  | difference(Formula, Formula)
+  | negation(Formula)
+  | product(Formula, Formula)
+
+// Wrapping at every step gives the same answer as wrapping once at the end.
+pub fn wrap_every_step(bounds: Bounds, formula: Formula) -> Int {
+  require bounds.mode == :wrap
+  claim succeeds and result == bounds.wrapped(true_value(formula))
+
+  match formula {
+    :number(n) => bounds.convert(n)
+    :sum(a, b) => {
+      proof wrapping_early_changes_nothing(bounds, true_value(a), true_value(b))
+      bounds.add(wrap_every_step(bounds, a), wrap_every_step(bounds, b))
+    }
+    :difference(a, b) => {
+      proof wrapping_early_changes_nothing(bounds, true_value(a), true_value(b))
+      bounds.sub(wrap_every_step(bounds, a), wrap_every_step(bounds, b))
+    }
+    :negation(a) => {
+      proof wrapping_early_changes_nothing(bounds, true_value(a), 0)
+      bounds.neg(wrap_every_step(bounds, a))
+    }
+    :product(a, b) => {
+      proof wrapping_early_changes_nothing(bounds, true_value(a), true_value(b))
+      bounds.mul(wrap_every_step(bounds, a), wrap_every_step(bounds, b))
+    }
+  }
+}
+
+// What a formula comes to in unlimited integers.
+pub spec fn true_value(formula: Formula) -> Int {
+  match formula {
+    :number(n) => n
+    :sum(a, b) => true_value(a) + true_value(b)
+    :difference(a, b) => true_value(a) - true_value(b)
+    :negation(a) => -true_value(a)
+    :product(a, b) => true_value(a) * true_value(b)
+  }
+}
+
+// It makes no difference to one operation whether its operands were wrapped first.
+proof fn wrapping_early_changes_nothing(bounds: Bounds, a: Int, b: Int) {
+  spec x = bounds.wrapped(a)
+  spec y = bounds.wrapped(b)
+
+  claim bounds.wrapped(x + y) == bounds.wrapped(a + b)
+  claim bounds.wrapped(x - y) == bounds.wrapped(a - b)
+  claim bounds.wrapped(-x) == bounds.wrapped(-a)
+  claim bounds.wrapped(x * y) == bounds.wrapped(a * b)
+
+  i = turns_in(bounds, a)
+  j = turns_in(bounds, b)
+  whole_turns_apart(bounds, x + y, a + b, i + j)
+  whole_turns_apart(bounds, x - y, a - b, i - j)
+  whole_turns_apart(bounds, -x, -a, -i)
+  whole_turns_apart(bounds, x * y, a * b, i * b + j * x)
+}
+
+// Numbers that are a whole number of turns apart wrap to the same number.
+proof fn whole_turns_apart(bounds: Bounds, a: Int, b: Int, turns: Int) {
+  require b == a + turns * size(bounds)
+  claim bounds.wrapped(a) == bounds.wrapped(b)
+
+  wrapping_drops_whole_turns(bounds, bounds.wrapped(a), turns_in(bounds, a) + turns)
+}
+
+// How many turns wrapping takes off a number.
+spec fn turns_in(bounds: Bounds, exact: Int) -> Int {
+  claim exact == bounds.wrapped(exact) + result * size(bounds)
+
+  (exact - bounds.low).floor_div(size(bounds))
+}
+
+spec fn size(bounds: Bounds) -> Int { bounds.high - bounds.low + 1 }
 
 spec fn distance(a: Int, b: Int) -> Int { max(a - b, b - a) }

@@ -109,3 +109,20 @@ test "division matches the model on all small and all extreme operands" {
     }
   }
 }
+
+type Step = add(Int) | sub(Int) | mul(Int) | neg
+
+test "a wrapping chain equals wrapping once" (range: Bounds, start: Int, steps: List<Step>) {
+  bounds = Bounds { ..range, mode: :wrap }
+  var wrapped = bounds.convert(start), exact = unlimited(start)
+  for step in steps {
+    (wrapped, exact) = match step {
+      :add(n) => (bounds.add(wrapped, n), exact.add_int(n))
+      :sub(n) => (bounds.sub(wrapped, n), exact.sub_int(n))
+      :mul(n) => (bounds.mul(wrapped, n), exact.mul_int(n))
+      :neg => (bounds.neg(wrapped), exact.neg())
+    }
+  }
+
+  expect model_convert(bounds, exact) == :number(unlimited(wrapped))
+}
