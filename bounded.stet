@@ -5,6 +5,10 @@ pub module
 
 must not panic
 
+part proofs/masking
+
+import hint
+
 // What happens to a result that's outside the range.
 // - `reject`: the call fails with OutOfRange.
 // - `clamp`: it becomes the nearer end of the range.
@@ -51,52 +55,54 @@ pub fn Bounds.new(low: Int, high: Int, mode: Mode) -> Bounds fails EmptyRange {
 pub fn Bounds.has(self, value: i128) -> Bool {
   claim result == (@low <= value <= @high)
 
-  @low <= value <= @high
+  // Comparing Ints is several times as fast as ordering i128s, which branches on their signs.
+  narrow = Int.wrap(value)
+  narrow == value and @low <= narrow <= @high
 }
 
 // Brings a number into the range. It may be of any integer type, or come from wider bounds.
-pub fn Bounds.convert(self, value: i128) -> Int fails OutOfRange {
+pub inline fn Bounds.convert(self, value: i128) -> Int fails OutOfRange {
   claim if @rejects(value) { fails OutOfRange } else { succeeds and result == @bound(value) }
   claim if fails OutOfRange(e) { e.value == value and e.low == @low and e.high == @high }
 
-  if @has(value) { return Int(value) }
   match @mode {
+    :reject if @has(value) => Int(value)
     :reject => fail OutOfRange { value, low: @low, high: @high }
-    :clamp => if value < @low { @low } else { @high }
+    :clamp => @clamp(value)
     :wrap => @wrap(value)
   }
 }
 
 // Returns a + b.
-pub fn Bounds.add(self, a: Int, b: Int) -> Int fails OutOfRange {
+pub inline fn Bounds.add(self, a: Int, b: Int) -> Int fails OutOfRange {
   claim if @rejects(a + b) { fails } else { succeeds and result == @bound(a + b) }
 
   @convert(i128(a) + b)
 }
 
 // Returns a - b.
-pub fn Bounds.sub(self, a: Int, b: Int) -> Int fails OutOfRange {
+pub inline fn Bounds.sub(self, a: Int, b: Int) -> Int fails OutOfRange {
   claim if @rejects(a - b) { fails } else { succeeds and result == @bound(a - b) }
 
   @convert(i128(a) - b)
 }
 
 // Returns -a.
-pub fn Bounds.neg(self, a: Int) -> Int fails OutOfRange {
+pub inline fn Bounds.neg(self, a: Int) -> Int fails OutOfRange {
   claim if @rejects(-a) { fails } else { succeeds and result == @bound(-a) }
 
   @convert(-i128(a))
 }
 
 // Returns a * b.
-pub fn Bounds.mul(self, a: Int, b: Int) -> Int fails OutOfRange {
+pub inline fn Bounds.mul(self, a: Int, b: Int) -> Int fails OutOfRange {
   claim if @rejects(a * b) { fails } else { succeeds and result == @bound(a * b) }
 
   @convert(i128(a) * b)
 }
 
 // Returns a / divisor, rounded by the given rule before it's bounded.
-pub fn Bounds.div(self, a: Int, divisor: Int, rounding: Round) -> Int
+pub inline fn Bounds.div(self, a: Int, divisor: Int, rounding: Round) -> Int
     fails DivisionByZero | OutOfRange {
   spec exact = quotient(a, divisor, rounding)
 
@@ -110,7 +116,7 @@ pub fn Bounds.div(self, a: Int, divisor: Int, rounding: Round) -> Int
 
 // Returns a * b / divisor. The whole product is kept, however large it is, and the quotient is
 // rounded once, before it's bounded.
-pub fn Bounds.mul_div(self, a: Int, b: Int, divisor: Int, rounding: Round) -> Int
+pub inline fn Bounds.mul_div(self, a: Int, b: Int, divisor: Int, rounding: Round) -> Int
     fails DivisionByZero | OutOfRange {
   spec exact = quotient(a * b, divisor, rounding)
 
@@ -126,18 +132,56 @@ pub fn Bounds.mul_div(self, a: Int, b: Int, divisor: Int, rounding: Round) -> In
 // A product of two Ints.
 type Product = i128 where -(1 << 126) <= it <= 1 << 126
 
-fn divide(dividend: Product, divisor: Int, rounding: Round) -> i128 {
+// Divides the magnitudes and then puts the sign back, which takes one division and no branch that
+// depends on the remainder.
+inline fn divide(dividend: Product, divisor: Int, rounding: Round) -> i128 {
   require divisor != 0
   claim result == quotient(dividend, divisor, rounding)
 
-  // With a positive divisor, div_round always has an answer.
-  top = if divisor < 0 { -dividend } else { dividend }
-  top.div_round(i128(divisor).abs(), rounding) else never
+  is_negative = (dividend < 0) != (divisor < 0)
+  top = dividend.abs()
+  bottom = u64(i128(divisor).abs())
+  whole = if u64.of(top) is some(narrow) { i128(narrow / bottom) } else { top / bottom }
+  rest = u64(top - whole * bottom)
+  to_next = bottom - rest
+  goes_up = match rounding {
+    :down => false
+    :up => rest > 0
+    :floor => (rest > 0) & is_negative
+    :ceiling => (rest > 0) & (not is_negative)
+    :half_down => rest > to_next
+    :half_up => rest >= to_next
+    :half_even => (rest > to_next) | ((rest == to_next) & (whole % 2 == 1))
+  }
+
+  magnitude = whole + Int(goes_up)
+  if is_negative { -magnitude } else { magnitude }
 }
 
-fn Bounds.wrap(self, value: i128) -> Int {
+inline fn Bounds.clamp(self, value: i128) -> Int {
+  narrow = Int.wrap(value)
+  if narrow == value { return narrow.clamp(@low, @high) }
+  if value < 0 { @low } else { @high }
+}
+
+inline fn Bounds.wrap(self, value: i128) -> Int {
   claim result == @wrapped(value)
 
+  // If the range's size is a power of two, only the low bits matter, and nothing is divided.
+  span = u64(i128(@high) - @low)
+  if span & (span +% 1) == 0 {
+    bits = u64.wrap(value) -% u64.wrap(@low)
+    proof masking_wraps(self, value, bits, span)
+    return Int(i128(@low) + (bits & span))
+  }
+
+  if @has(value) { Int(value) } else { @wrap_by_dividing(value) }
+}
+
+fn Bounds.wrap_by_dividing(self, value: i128) -> Int {
+  claim result == @wrapped(value)
+
+  hint.no_inline()  // It would add some 300 instructions to every call of the package.
   size = i128(@high) - @low + 1
 
   // Near the ends of an i128 there's no room to subtract, until whole turns are taken off.

@@ -126,3 +126,14 @@ test "a wrapping chain equals wrapping once" (range: Bounds, start: Int, steps: 
 
   expect model_convert(bounds, exact) == :number(unlimited(wrapped))
 }
+
+test "wrapping matches the model at sizes on and beside each power of two" (value: i128, low: Int) {
+  for width in 0..=64 {
+    for extra in -1..=1 {
+      high = Int.of(i128(low) + (i128(1) << width) - 1 + extra) else continue
+      if high < low { continue }
+      bounds = Bounds { low, high, mode: :wrap }
+      expect outcome(() => bounds.convert(value)) == model_convert(bounds, unlimited(value))
+    }
+  }
+}

@@ -1,0 +1,30 @@
+// Why a mask can stand in for a division when a range's size is a power of two.
+part of bounded
+
+// A power of two up to 2^64 divides 2^64, so the bits above the low 64 don't affect a remainder.
+proof fn masking_wraps(bounds: Bounds, value: i128, bits: u64, span: u64) {
+  require span == bounds.high - bounds.low, span & (span +% 1) == 0
+  require bits == u64.wrap(value) -% u64.wrap(bounds.low)
+  claim bounds.low + (bits & span) == bounds.wrapped(value)
+
+  if span < u64.max_value() {
+    size = span +% 1
+    width = size.trailing_zeros()
+    prove 0 <= width < 64 and size == u64(1) <<% width
+    power_of_two_masks_u64_(bits, size, width)
+    prove span == size - 1
+    prove bits & span == bits % size
+    shift_of_sum(width, 64 - width)
+    prove size * (1 << (64 - width)) == 1 << 64
+    remainder_of_multiple(value - bounds.low, bits, size, 1 << (64 - width))
+  }
+}
+
+proof fn remainder_of_multiple(number: Int, rest: Int, size: Int, times: Int) {
+  require size > 0, times > 0, rest == number.floor_mod(size * times)
+  claim rest % size == number.floor_mod(size)
+
+  turns = number.floor_div(size * times) * times + rest / size
+  prove number == turns * size + rest % size
+  prove number.floor_div(size) == turns
+}
