@@ -66,6 +66,15 @@ pub proof fn a_share_is_within_its_amount(
   require bounds.has(0), bounds.has(amount), 0 <= part <= whole, whole > 0
   claim bounds.mul_div(amount, part, whole, rounding) returns share
     and min(amount, 0) <= share <= max(amount, 0)
+
+  // The prover finds this by itself, but takes many times as long.
+  rounding_stays_between(amount * part, whole, rounding, min(amount, 0), max(amount, 0))
+}
+
+// Rounding never carries a fraction past an integer.
+proof fn rounding_stays_between(dividend: Int, divisor: Int, rounding: Round, low: Int, high: Int) {
+  require divisor > 0, low * divisor <= dividend <= high * divisor
+  claim low <= quotient(dividend, divisor, rounding) <= high
 }
 
 // Any calculation that's made of additions, subtractions, negations and multiplications. A chain is
