@@ -14,17 +14,15 @@ proof fn masking_wraps(bounds: Bounds, value: i128, bits: u64, span: u64) {
     power_of_two_masks_u64_(bits, size, width)
     prove span == size - 1
     prove bits & span == bits % size
-    shift_of_sum(width, 64 - width)
+
+    // The size divides 2^64.
     prove size * (1 << (64 - width)) == 1 << 64
     remainder_of_multiple(value - bounds.low, bits, size, 1 << (64 - width))
   }
 }
 
+// Taking a remainder by a multiple of the size first doesn't change the remainder by the size.
 proof fn remainder_of_multiple(number: Int, rest: Int, size: Int, times: Int) {
   require size > 0, times > 0, rest == number.floor_mod(size * times)
   claim rest % size == number.floor_mod(size)
-
-  turns = number.floor_div(size * times) * times + rest / size
-  prove number == turns * size + rest % size
-  prove number.floor_div(size) == turns
 }
