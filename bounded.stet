@@ -7,8 +7,6 @@ must not panic
 
 part proofs/masking
 
-import hint
-
 // What happens to a result that's outside the range.
 // - `reject`: the call fails with OutOfRange.
 // - `clamp`: it becomes the nearer end of the range.
@@ -178,10 +176,10 @@ inline fn Bounds.wrap(self, value: i128) -> Int {
   if @has(value) { Int(value) } else { @wrap_by_dividing(value) }
 }
 
+// This is kept apart, and not marked inline, since it comes to some 300 instructions.
 fn Bounds.wrap_by_dividing(self, value: i128) -> Int {
   claim result == @wrapped(value)
 
-  hint.no_inline()  // It would add some 300 instructions to every call of the package.
   size = i128(@high) - @low + 1
 
   // Near the ends of an i128 there's no room to subtract, until whole turns are taken off.
