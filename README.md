@@ -69,6 +69,9 @@ proved.stet.
 - Each calculation or conversion gives the true result, rounded if it's a quotient, with the bounds
   applied once. It fails exactly when the divisor is 0, or the mode is `:reject` and that result is
   out of range.
+- `OutOfRange` holds that result and the range's ends, whichever call fails with it.
+- `Bounds(low, high, mode)` gives just those bounds, and fails exactly when `low > high`.
+  `EmptyRange` then holds both numbers.
 - No result is outside the range, and one that fits is the same in every mode.
 - Clamping gives the nearest number in the range, and wrapping takes off only whole turns.
 - Each rounding rule does what the table says.
@@ -77,5 +80,5 @@ proved.stet.
   from 0 to the amount, if the range has both 0 and the amount.
 - No call overflows or panics.
 
-The failures' messages are only tested. So are the numbers inside a failure, apart from those of
-`convert`. The tests also compare the arithmetic with a model in big integers.
+The failures' messages are only tested. The tests also compare the arithmetic with a model in big
+integers.

@@ -41,6 +41,7 @@ DivisionByZero is Shown {
 // Makes bounds from numbers that are only known at run time. A constant can be written as a record.
 pub fn Bounds.new(low: Int, high: Int, mode: Mode) -> Bounds fails EmptyRange {
   claim fails == (low > high)
+  claim if fails EmptyRange(e) { e.low == low and e.high == high }
   claim if succeeds {
     result.low == low and result.high == high and result.mode == mode
   }
@@ -61,7 +62,7 @@ pub fn Bounds.has(self, value: i128) -> Bool {
 // Brings a number into the range. It may be of any integer type, or come from wider bounds.
 pub inline fn Bounds.convert(self, value: i128) -> Int fails OutOfRange {
   claim if @rejects(value) { fails OutOfRange } else { succeeds and result == @bound(value) }
-  claim if fails OutOfRange(e) { e.value == value and e.low == @low and e.high == @high }
+  claim if fails OutOfRange(e) { e.reports(self, value) }
 
   match @mode {
     :reject if @has(value) => Int(value)
@@ -74,6 +75,7 @@ pub inline fn Bounds.convert(self, value: i128) -> Int fails OutOfRange {
 // Returns a + b.
 pub inline fn Bounds.add(self, a: Int, b: Int) -> Int fails OutOfRange {
   claim if @rejects(a + b) { fails } else { succeeds and result == @bound(a + b) }
+  claim if fails OutOfRange(e) { e.reports(self, a + b) }
 
   @convert(i128(a) + b)
 }
@@ -81,6 +83,7 @@ pub inline fn Bounds.add(self, a: Int, b: Int) -> Int fails OutOfRange {
 // Returns a - b.
 pub inline fn Bounds.sub(self, a: Int, b: Int) -> Int fails OutOfRange {
   claim if @rejects(a - b) { fails } else { succeeds and result == @bound(a - b) }
+  claim if fails OutOfRange(e) { e.reports(self, a - b) }
 
   @convert(i128(a) - b)
 }
@@ -88,6 +91,7 @@ pub inline fn Bounds.sub(self, a: Int, b: Int) -> Int fails OutOfRange {
 // Returns -a.
 pub inline fn Bounds.neg(self, a: Int) -> Int fails OutOfRange {
   claim if @rejects(-a) { fails } else { succeeds and result == @bound(-a) }
+  claim if fails OutOfRange(e) { e.reports(self, -a) }
 
   @convert(-i128(a))
 }
@@ -95,6 +99,7 @@ pub inline fn Bounds.neg(self, a: Int) -> Int fails OutOfRange {
 // Returns a * b.
 pub inline fn Bounds.mul(self, a: Int, b: Int) -> Int fails OutOfRange {
   claim if @rejects(a * b) { fails } else { succeeds and result == @bound(a * b) }
+  claim if fails OutOfRange(e) { e.reports(self, a * b) }
 
   @convert(i128(a) * b)
 }
@@ -109,6 +114,8 @@ pub inline fn Bounds.div(self, a: Int, divisor: Int, rounding: Round) -> Int
     if @rejects(exact) { fails OutOfRange } else { succeeds and result == @bound(exact) }
   }
 
+  claim if fails OutOfRange(e) { divisor != 0 and e.reports(self, exact) }
+
   @mul_div(a, 1, divisor, rounding)
 }
 
@@ -122,6 +129,8 @@ pub inline fn Bounds.mul_div(self, a: Int, b: Int, divisor: Int, rounding: Round
   claim if divisor != 0 {
     if @rejects(exact) { fails OutOfRange } else { succeeds and result == @bound(exact) }
   }
+
+  claim if fails OutOfRange(e) { divisor != 0 and e.reports(self, exact) }
 
   if divisor == 0 { fail DivisionByZero {} }
   @convert(divide(i128(a) * b, divisor, rounding))
@@ -193,6 +202,11 @@ fn Bounds.wrap_by_dividing(self, value: i128) -> Int {
 // Whether a call whose true result is `exact` fails.
 pub spec fn Bounds.rejects(self, exact: Int) -> Bool {
   @mode == :reject and not (@low <= exact <= @high)
+}
+
+// Whether this failure holds the true result, and the ends of the range that rejected it.
+pub spec fn OutOfRange.reports(self, bounds: Bounds, exact: Int) -> Bool {
+  @value == exact and @low == bounds.low and @high == bounds.high
 }
 
 // What a call whose true result is `exact` returns, if it isn't rejected.
