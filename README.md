@@ -81,4 +81,5 @@ proved.stet.
 - No call overflows or panics.
 
 The failures' messages are only tested. The tests also compare the arithmetic with a model in big
-integers.
+integers. test/readme.sh runs this page's example and its table of rounding rules, in a new program
+that adds the package.

@@ -1,0 +1,36 @@
+#!/bin/sh
+# Follows README.md as a new user would: adds the package to an empty program, and runs the example
+# there. It also tries each answer in the table of rounding rules. It starts in the package's folder.
+set -eu
+
+package=$PWD
+program=$(mktemp -d)
+trap 'rm -rf "$program"' EXIT
+cd "$program"
+stet new . tool empty
+stet add "$package" local/bounded
+
+awk '/^```/ { is_code = ($0 == "```stet"); next } is_code' "$package/README.md" > src/example.stet
+
+# The table's heading has the divisions, such as "5 / 2", and each row has one rule's answers.
+awk -F ' *[|] *' '
+  BEGIN {
+    print "import local/bounded { Bounds }"
+    print "fn wide() -> Bounds { Bounds(Int.min_value(), Int.max_value(), :reject) }"
+  }
+  $2 == "Rule" { is_table = 1; for (i = 4; i < NF; i++) { operands[i] = $i; sub(" /", ",", operands[i]) } }
+  NF == 0 { is_table = 0 }
+  is_table && gsub("`", "", $2) {
+    for (i = 4; i < NF; i++) print "expect wide().div(" operands[i] ", " $2 ") == " $i
+  }
+' "$package/README.md" > src/rounding.stet
+
+for file in src/example.stet src/rounding.stet; do
+  # A file with no tests would pass, so a change to the README's layout mustn't leave one empty.
+  if ! grep -q '^expect ' "$file"; then
+    echo "README.md gave nothing to test for $file" >&2
+    exit 1
+  fi
+
+  stet test "$file"
+done
