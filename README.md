@@ -7,9 +7,9 @@ Add this folder to your program with `stet add DIR local/bounded`, and then:
 ```stet
 import local/bounded { Bounds, OutOfRange }
 
-const sample = Bounds { low: -32_768, high: 32_767, mode: :clamp }
-const hour = Bounds { low: 1, high: 12, mode: :wrap }
-const cents = Bounds { low: 0, high: Int.max_value(), mode: :reject }
+const sample = Bounds(-32_768, 32_767, :clamp)
+const hour = Bounds(1, 12, :wrap)
+const cents = Bounds(0, Int.max_value(), :reject)
 
 expect sample.add(30_000, 10_000) == 32_767
 expect hour.add(9, 5) == 2
@@ -25,9 +25,12 @@ demo/main.stet is a whole program, which also shows how to handle the failures.
 A range includes both its ends, which can be any Ints (signed, 64 bits). Values are plain Ints and
 don't carry their bounds. An operand needn't be in the range, since only the result is bounded.
 
+You can read `bounds.low` and `bounds.high`, but you can't set them, or write bounds as a record, so
+a range is never empty. To move an end, make new bounds: `Bounds(bounds.low, high, bounds.mode)`.
+
 | Call | What it gives |
 |-|-|
-| `Bounds(low, high, mode)` | Bounds, or the failure `EmptyRange` if `low > high`. Use it for numbers from outside, since a record that's written with `low > high` panics |
+| `Bounds(low, high, mode)` | Bounds, or the failure `EmptyRange` if `low > high`. In a `const`, that failure stops the build |
 | `add(a, b)`, `sub(a, b)`, `neg(a)`, `mul(a, b)` | a + b, a - b, -a and a × b |
 | `div(a, divisor, rounding)` | a / divisor |
 | `mul_div(a, b, divisor, rounding)` | a × b / divisor, from the whole 128-bit product, rounded once |
@@ -82,4 +85,5 @@ proved.stet.
 
 The failures' messages are only tested. The tests also compare the arithmetic with a model in big
 integers. test/readme.sh runs this page's example and its table of rounding rules, in a new program
-that adds the package.
+that adds the package. test/no_panics.sh checks that such a program can't make an empty range, and
+that one which makes every call can be proved not to panic.

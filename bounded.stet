@@ -15,7 +15,9 @@ pub type Mode = reject | clamp | wrap
 
 // A range that includes both its ends, and what to do with results outside it. Values are plain
 // Ints that don't carry their bounds, so an operand needn't be in the range.
-pub data Bounds { low: Int, high: Int, mode: Mode } where low <= high
+//
+// The ends are readonly, since a caller who could write them could cross them, and would panic.
+pub type Bounds { pub readonly low: Int, pub readonly high: Int, pub mode: Mode } where low <= high
 
 // There are no numbers from `low` to `high`.
 pub data EmptyRange { low: Int, high: Int }
@@ -25,6 +27,10 @@ pub data OutOfRange { value: i128, low: Int, high: Int }
 
 // The divisor was 0. That's an error in every mode.
 pub data DivisionByZero {}
+
+Bounds is Shown {
+  fn text(self) -> Text { "Bounds \{ low: {@low}, high: {@high}, mode: {@mode} }" }
+}
 
 EmptyRange is Shown {
   fn text(self) -> Text { "the range from {@low} to {@high} is empty" }
@@ -38,7 +44,7 @@ DivisionByZero is Shown {
   fn text(self) -> Text { "division by zero" }
 }
 
-// Makes bounds from numbers that are only known at run time. A constant can be written as a record.
+// The only way for a caller to make bounds. In a constant, an empty range stops the build.
 pub fn Bounds.new(low: Int, high: Int, mode: Mode) -> Bounds fails EmptyRange {
   claim fails == (low > high)
   claim if fails EmptyRange(e) { e.low == low and e.high == high }

@@ -1,9 +1,9 @@
 // A program that uses the package, once in each mode.
 import bounded { Bounds, DivisionByZero, OutOfRange }
 
-const sample = Bounds { low: -32_768, high: 32_767, mode: :clamp }
-const cents = Bounds { low: 0, high: Int.max_value(), mode: :reject }
-const hour = Bounds { low: 1, high: 12, mode: :wrap }
+const sample = Bounds(-32_768, 32_767, :clamp)
+const cents = Bounds(0, Int.max_value(), :reject)
+const hour = Bounds(1, 12, :wrap)
 
 // Mixes two samples, and clips a peak that's too loud. The package's claims prove that clamping
 // can't fail, and that the result fits an i16.

@@ -58,7 +58,7 @@ fn bounds_between(ends: [Int]) -> List<Bounds> {
   var all = List<Bounds>()
   for low in ends {
     for high in ends.filter(end => end >= low) {
-      for mode in Mode.all { all.push(Bounds { low, high, mode }) }
+      for mode in Mode.all { all.push(Bounds(low, high, mode)) }
     }
   }
 
@@ -113,7 +113,7 @@ test "division matches the model on all small and all extreme operands" {
 type Step = add(Int) | sub(Int) | mul(Int) | neg
 
 test "a wrapping chain equals wrapping once" (range: Bounds, start: Int, steps: List<Step>) {
-  bounds = Bounds { ..range, mode: :wrap }
+  bounds = Bounds(range.low, range.high, :wrap)
   var wrapped = bounds.convert(start), exact = unlimited(start)
   for step in steps {
     (wrapped, exact) = match step {
@@ -132,7 +132,7 @@ test "wrapping matches the model at sizes on and beside each power of two" (valu
     for extra in -1..=1 {
       high = Int.of(i128(low) + (i128(1) << width) - 1 + extra) else continue
       if high < low { continue }
-      bounds = Bounds { low, high, mode: :wrap }
+      bounds = Bounds(low, high, :wrap)
       expect outcome(() => bounds.convert(value)) == model_convert(bounds, unlimited(value))
     }
   }

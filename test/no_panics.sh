@@ -1,0 +1,58 @@
+#!/bin/sh
+# `must not panic` only covers the package's own code, so this checks its users' side: a program has
+# no way to make an empty range, and is proved not to panic whatever numbers it passes.
+set -eu
+
+package=$PWD
+program=$(mktemp -d)
+trap 'rm -rf "$program"' EXIT
+cd "$program"
+stet new . tool empty
+stet add "$package" local/bounded
+
+# Expects the compiler to refuse a declaration, with the given words in its reason.
+refused() {
+  printf 'import local/bounded { Bounds }\n\n%s\n' "$2" > src/misuse.stet
+  if stet check src/misuse.stet > reason.txt 2>&1 || ! grep -q "$1" reason.txt; then
+    echo "This wasn't refused for $1: $2" >&2
+    cat reason.txt >&2
+    exit 1
+  fi
+}
+
+refused private-field 'pub fn set(edit bounds: Bounds, n: Int) { bounds.high = n }'
+refused private-field 'pub fn set(edit bounds: Bounds, n: Int) { bounds.low = n }'
+refused private-field 'pub fn make(n: Int) -> Bounds { Bounds { low: 0, high: n, mode: :clamp } }'
+refused private-field 'pub fn make(from: Bounds, n: Int) -> Bounds { Bounds { ..from, high: n } }'
+refused 'from 0 to -5 is empty' 'pub const empty = Bounds(0, -5, :clamp)'
+rm src/misuse.stet
+
+cat > src/use.stet <<'END'
+import local/bounded { Bounds, EmptyRange, Mode }
+
+must not panic
+
+pub fn with_high(bounds: Bounds, high: Int) -> Bounds { Bounds(bounds.low, high, bounds.mode) }
+
+pub fn call_each(low: Int, high: Int, mode: Mode, a: Int, b: Int, wide: i128, rounding: Round) {
+  var bounds = Bounds(low, high, :clamp)
+  bounds.mode = mode
+  _ = bounds.has(wide)
+  _ = bounds.convert(wide) catch _ {}
+  _ = bounds.add(a, b) catch _ {}
+  _ = bounds.sub(a, b) catch _ {}
+  _ = bounds.neg(a) catch _ {}
+  _ = bounds.mul(a, b) catch _ {}
+  _ = bounds.div(a, b, rounding) catch _ {}
+  _ = bounds.mul_div(a, a, b, rounding) catch _ {}
+}
+
+const volume = Bounds(0, 100, :clamp)
+
+expect with_high(volume, -5) fails EmptyRange { low: 0, high: -5 }
+expect with_high(volume, 100) == volume
+expect "{volume}" == "Bounds \{ low: 0, high: 100, mode: clamp }"
+END
+
+stet prove src/use.stet
+stet test src/use.stet
