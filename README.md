@@ -62,9 +62,10 @@ Each division names one of the rules of Stet's own `Round`. There's no default.
 Each call rounds by itself, so the prorated shares of an amount needn't add up to that amount.
 
 ## Speed
-No call allocates. On one x86-64 machine, bench/main.stet measured 1 to 3 ns for a sum or a product,
-and 7 to 12 ns for a call that divides. Wrapping a result divides unless the range's size is a power
-of two.
+None of the calls above allocates, even when it fails. Turning a failure or bounds into text does.
+
+On one x86-64 machine, bench/main.stet measured 1 to 3 ns for a sum or a product, and 7 to 12 ns for
+a call that divides. Wrapping a result divides unless the range's size is a power of two.
 
 ## What's proved
 These hold for every range, mode, rounding rule and operand. The claims are in bounded.stet and
@@ -81,7 +82,9 @@ proved.stet.
 - Wrapping each step of any formula of `add`, `sub`, `neg` and `mul` equals wrapping once at the end.
 - Prorating by a fraction from 0 to 1, as `part` over a positive `whole`, succeeds and gives a share
   from 0 to the amount, if the range has both 0 and the amount.
-- No call overflows or panics.
+- No call overflows or panics, and every call ends.
+- No call in the table of calls allocates. The compiler checks that in native code, and not in a
+  JavaScript build.
 
 The failures' messages are only tested. The tests also compare the arithmetic with a model in big
 integers. test/readme.sh runs this page's example and its table of rounding rules, in a new program

@@ -4,6 +4,7 @@
 pub module
 
 must not panic
+must terminate
 
 part proofs/masking
 
@@ -52,6 +53,8 @@ pub fn Bounds.new(low: Int, high: Int, mode: Mode) -> Bounds fails EmptyRange {
     result.low == low and result.high == high and result.mode == mode
   }
 
+  claim never allocates
+
   if low > high { fail EmptyRange { low, high } }
   Bounds { low, high, mode }
 }
@@ -59,6 +62,7 @@ pub fn Bounds.new(low: Int, high: Int, mode: Mode) -> Bounds fails EmptyRange {
 // Whether a number is in the range.
 pub fn Bounds.has(self, value: i128) -> Bool {
   claim result == (@low <= value <= @high)
+  claim never allocates
 
   // Comparing Ints is several times as fast as ordering i128s, which branches on their signs.
   narrow = Int.wrap(value)
@@ -69,6 +73,7 @@ pub fn Bounds.has(self, value: i128) -> Bool {
 pub inline fn Bounds.convert(self, value: i128) -> Int fails OutOfRange {
   claim if @rejects(value) { fails OutOfRange } else { succeeds and result == @bound(value) }
   claim if fails OutOfRange(e) { e.reports(self, value) }
+  claim never allocates
 
   match @mode {
     :reject if @has(value) => Int(value)
@@ -82,6 +87,7 @@ pub inline fn Bounds.convert(self, value: i128) -> Int fails OutOfRange {
 pub inline fn Bounds.add(self, a: Int, b: Int) -> Int fails OutOfRange {
   claim if @rejects(a + b) { fails } else { succeeds and result == @bound(a + b) }
   claim if fails OutOfRange(e) { e.reports(self, a + b) }
+  claim never allocates
 
   @convert(i128(a) + b)
 }
@@ -90,6 +96,7 @@ pub inline fn Bounds.add(self, a: Int, b: Int) -> Int fails OutOfRange {
 pub inline fn Bounds.sub(self, a: Int, b: Int) -> Int fails OutOfRange {
   claim if @rejects(a - b) { fails } else { succeeds and result == @bound(a - b) }
   claim if fails OutOfRange(e) { e.reports(self, a - b) }
+  claim never allocates
 
   @convert(i128(a) - b)
 }
@@ -98,6 +105,7 @@ pub inline fn Bounds.sub(self, a: Int, b: Int) -> Int fails OutOfRange {
 pub inline fn Bounds.neg(self, a: Int) -> Int fails OutOfRange {
   claim if @rejects(-a) { fails } else { succeeds and result == @bound(-a) }
   claim if fails OutOfRange(e) { e.reports(self, -a) }
+  claim never allocates
 
   @convert(-i128(a))
 }
@@ -106,6 +114,7 @@ pub inline fn Bounds.neg(self, a: Int) -> Int fails OutOfRange {
 pub inline fn Bounds.mul(self, a: Int, b: Int) -> Int fails OutOfRange {
   claim if @rejects(a * b) { fails } else { succeeds and result == @bound(a * b) }
   claim if fails OutOfRange(e) { e.reports(self, a * b) }
+  claim never allocates
 
   @convert(i128(a) * b)
 }
@@ -121,6 +130,7 @@ pub inline fn Bounds.div(self, a: Int, divisor: Int, rounding: Round) -> Int
   }
 
   claim if fails OutOfRange(e) { divisor != 0 and e.reports(self, exact) }
+  claim never allocates
 
   @mul_div(a, 1, divisor, rounding)
 }
@@ -137,6 +147,7 @@ pub inline fn Bounds.mul_div(self, a: Int, b: Int, divisor: Int, rounding: Round
   }
 
   claim if fails OutOfRange(e) { divisor != 0 and e.reports(self, exact) }
+  claim never allocates
 
   if divisor == 0 { fail DivisionByZero {} }
   @convert(divide(i128(a) * b, divisor, rounding))
