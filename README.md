@@ -79,7 +79,8 @@ proved.stet.
 - No result is outside the range, and one that fits is the same in every mode.
 - Clamping gives the nearest number in the range, and wrapping takes off only whole turns.
 - Each rounding rule does what the table says.
-- Wrapping each step of any formula of `add`, `sub`, `neg` and `mul` equals wrapping once at the end.
+- Wrapping each step of any formula of `add`, `sub`, `neg`, `mul` and `convert` equals wrapping once
+  at the end, whether or not its numbers are in the range.
 - Prorating by a fraction from 0 to 1, as `part` over a positive `whole`, succeeds and gives a share
   from 0 to the amount, if the range has both 0 and the amount.
 - No call overflows or panics, and every call ends.

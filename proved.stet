@@ -81,33 +81,45 @@ proof fn rounding_stays_between(dividend: Int, divisor: Int, rounding: Round, lo
 // one in which every second operand is a number.
 pub type Formula =
   | number(Int)
+  | conversion(Formula)
   | sum(Formula, Formula)
   | difference(Formula, Formula)
   | negation(Formula)
   | product(Formula, Formula)
 
-// Wrapping at every step gives the same answer as wrapping once at the end.
+// Wrapping at every step gives the same answer as wrapping once at the end. A number is passed as
+// it is, since an operand needn't be in the range.
 pub fn wrap_every_step(bounds: Bounds, formula: Formula) -> Int {
   require bounds.mode == :wrap
-  claim succeeds and result == bounds.wrapped(true_value(formula))
+  claim succeeds
+    and result == if formula is :number(n) { n } else { bounds.wrapped(true_value(formula)) }
 
   match formula {
-    :number(n) => bounds.convert(n)
+    :number(n) => n
+    :conversion(a) => {
+      x = wrap_every_step(bounds, a)
+      proof wrapping_early_changes_nothing(bounds, true_value(a), 0, x, 0)
+      bounds.convert(x)
+    }
     :sum(a, b) => {
-      proof wrapping_early_changes_nothing(bounds, true_value(a), true_value(b))
-      bounds.add(wrap_every_step(bounds, a), wrap_every_step(bounds, b))
+      (x, y) = (wrap_every_step(bounds, a), wrap_every_step(bounds, b))
+      proof wrapping_early_changes_nothing(bounds, true_value(a), true_value(b), x, y)
+      bounds.add(x, y)
     }
     :difference(a, b) => {
-      proof wrapping_early_changes_nothing(bounds, true_value(a), true_value(b))
-      bounds.sub(wrap_every_step(bounds, a), wrap_every_step(bounds, b))
+      (x, y) = (wrap_every_step(bounds, a), wrap_every_step(bounds, b))
+      proof wrapping_early_changes_nothing(bounds, true_value(a), true_value(b), x, y)
+      bounds.sub(x, y)
     }
     :negation(a) => {
-      proof wrapping_early_changes_nothing(bounds, true_value(a), 0)
-      bounds.neg(wrap_every_step(bounds, a))
+      x = wrap_every_step(bounds, a)
+      proof wrapping_early_changes_nothing(bounds, true_value(a), 0, x, 0)
+      bounds.neg(x)
     }
     :product(a, b) => {
-      proof wrapping_early_changes_nothing(bounds, true_value(a), true_value(b))
-      bounds.mul(wrap_every_step(bounds, a), wrap_every_step(bounds, b))
+      (x, y) = (wrap_every_step(bounds, a), wrap_every_step(bounds, b))
+      proof wrapping_early_changes_nothing(bounds, true_value(a), true_value(b), x, y)
+      bounds.mul(x, y)
     }
   }
 }
@@ -116,6 +128,7 @@ pub fn wrap_every_step(bounds: Bounds, formula: Formula) -> Int {
 pub spec fn true_value(formula: Formula) -> Int {
   match formula {
     :number(n) => n
+    :conversion(a) => true_value(a)
     :sum(a, b) => true_value(a) + true_value(b)
     :difference(a, b) => true_value(a) - true_value(b)
     :negation(a) => -true_value(a)
@@ -123,18 +136,21 @@ pub spec fn true_value(formula: Formula) -> Int {
   }
 }
 
-// It makes no difference to one operation whether its operands were wrapped first.
-proof fn wrapping_early_changes_nothing(bounds: Bounds, a: Int, b: Int) {
-  spec x = bounds.wrapped(a)
-  spec y = bounds.wrapped(b)
+// It makes no difference to one operation which of its operands were wrapped first.
+proof fn wrapping_early_changes_nothing(bounds: Bounds, a: Int, b: Int, x: Int, y: Int) {
+  require x == a or x == bounds.wrapped(a)
+  require y == b or y == bounds.wrapped(b)
 
+  claim bounds.wrapped(x) == bounds.wrapped(a)
   claim bounds.wrapped(x + y) == bounds.wrapped(a + b)
   claim bounds.wrapped(x - y) == bounds.wrapped(a - b)
   claim bounds.wrapped(-x) == bounds.wrapped(-a)
   claim bounds.wrapped(x * y) == bounds.wrapped(a * b)
 
-  i = turns_in(bounds, a)
-  j = turns_in(bounds, b)
+  i = if x == a { 0 } else { turns_in(bounds, a) }
+  j = if y == b { 0 } else { turns_in(bounds, b) }
+  prove a == x + i * size(bounds) and b == y + j * size(bounds)
+  whole_turns_apart(bounds, x, a, i)
   whole_turns_apart(bounds, x + y, a + b, i + j)
   whole_turns_apart(bounds, x - y, a - b, i - j)
   whole_turns_apart(bounds, -x, -a, -i)
