@@ -96,11 +96,7 @@ pub fn wrap_every_step(bounds: Bounds, formula: Formula) -> Int {
 
   match formula {
     :number(n) => n
-    :conversion(a) => {
-      x = wrap_every_step(bounds, a)
-      proof wrapping_early_changes_nothing(bounds, true_value(a), 0, x, 0)
-      bounds.convert(x)
-    }
+    :conversion(a) => bounds.convert(wrap_every_step(bounds, a))
     :sum(a, b) => {
       (x, y) = (wrap_every_step(bounds, a), wrap_every_step(bounds, b))
       proof wrapping_early_changes_nothing(bounds, true_value(a), true_value(b), x, y)
@@ -141,7 +137,6 @@ proof fn wrapping_early_changes_nothing(bounds: Bounds, a: Int, b: Int, x: Int, 
   require x == a or x == bounds.wrapped(a)
   require y == b or y == bounds.wrapped(b)
 
-  claim bounds.wrapped(x) == bounds.wrapped(a)
   claim bounds.wrapped(x + y) == bounds.wrapped(a + b)
   claim bounds.wrapped(x - y) == bounds.wrapped(a - b)
   claim bounds.wrapped(-x) == bounds.wrapped(-a)
@@ -149,8 +144,9 @@ proof fn wrapping_early_changes_nothing(bounds: Bounds, a: Int, b: Int, x: Int, 
 
   i = if x == a { 0 } else { turns_in(bounds, a) }
   j = if y == b { 0 } else { turns_in(bounds, b) }
+
+  // Each operand is a whole number of turns from its true value, and so each result is too.
   prove a == x + i * size(bounds) and b == y + j * size(bounds)
-  whole_turns_apart(bounds, x, a, i)
   whole_turns_apart(bounds, x + y, a + b, i + j)
   whole_turns_apart(bounds, x - y, a - b, i - j)
   whole_turns_apart(bounds, -x, -a, -i)

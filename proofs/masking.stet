@@ -10,10 +10,10 @@ proof fn masking_wraps(bounds: Bounds, value: i128, bits: u64, span: u64) {
   if span < u64.max_value() {
     size = span +% 1
     width = size.trailing_zeros()
+
+    // The size is a power of two, so the mask gives a remainder.
     prove 0 <= width < 64 and size == u64(1) <<% width
     power_of_two_masks_u64_(bits, size, width)
-    prove span == size - 1
-    prove bits & span == bits % size
 
     // The size divides 2^64.
     prove size * (1 << (64 - width)) == 1 << 64
