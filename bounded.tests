@@ -34,6 +34,17 @@ test "a failure says what went wrong" {
     == "101 is outside the range from 0 to 100"
 }
 
+test "a message has the whole of a true result that's too wide for an Int" {
+  expect percent.convert(i128.min_value()) fails OutOfRange(e)
+    and "{e}" == "-170141183460469231731687303715884105728 is outside the range from 0 to 100"
+  expect percent.mul(Int.min_value(), Int.min_value()) fails OutOfRange(e)
+    and "{e}" == "85070591730234615865843651857942052864 is outside the range from 0 to 100"
+}
+
+test "bounds print their ends and their mode" {
+  expect "{sample}" == "Bounds \{ low: -32768, high: 32767, mode: clamp }"
+}
+
 test "sums and products are bounded" {
   expect percent.add(60, 40) == 100
   expect percent.add(60, 41) fails OutOfRange { value: 101, .. }
