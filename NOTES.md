@@ -12,4 +12,7 @@
 4. Wrapping at each step of some additions, subtractions and multiplications gives me the same
    answer as wrapping once at the end.
 5. Dividing by zero is an error in every mode.
-6. Nothing overflows or crashes, whatever my numbers are and however wide my range is.
+6. Nothing overflows, crashes or hangs, whatever my numbers are and however wide my range is. If I
+   ask for an empty range, I get an error.
+7. When a result is rejected, I'm told the true result and the ends of my range.
+8. Making bounds and calculating with them never allocates.

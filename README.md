@@ -62,7 +62,7 @@ Each division names one of the rules of Stet's own `Round`. There's no default.
 Each call rounds by itself, so the prorated shares of an amount needn't add up to that amount.
 
 ## Speed
-None of the calls above allocates, even when it fails. Turning a failure or bounds into text does.
+None of the calls above allocates, even when it fails. Turning a failure or bounds into text may.
 
 On one x86-64 machine, bench/main.stet measured 1 to 3 ns for a sum or a product, and 7 to 12 ns for
 a call that divides. Wrapping a result divides unless the range's size is a power of two.
@@ -84,10 +84,18 @@ proved.stet.
 - Prorating by a fraction from 0 to 1, as `part` over a positive `whole`, succeeds and gives a share
   from 0 to the amount, if the range has both 0 and the amount.
 - No call overflows or panics, and every call ends.
-- No call in the table of calls allocates. The compiler checks that in native code, and not in a
-  JavaScript build.
+- None of the calls under Calls allocates. The compiler checks that, except in a JavaScript build.
 
-The failures' messages are only tested. The tests also compare the arithmetic with a model in big
-integers. test/readme.sh runs this page's example and its table of rounding rules, in a new program
-that adds the package. test/no_panics.sh checks that such a program can't make an empty range, and
-that one which makes every call can be proved not to panic.
+The proofs assume the claims of Stet's standard library, and stop where a call returns. Arithmetic
+that you write in an argument, as in `convert(a * b)`, is Stet's own, and panics if it overflows, so
+write `mul(a, b)`. No rule relies on a check at run time.
+
+## What's only tested
+- The text of each failure, and of bounds.
+- That your program can't make an empty range. test/no_panics.sh expects the compiler to refuse
+  each way of trying, and proves that a program which makes every call can't panic.
+- This page's example, and the numbers in its table of rounding rules. test/readme.sh runs them in a
+  new program that adds the package.
+
+The tests also compare the arithmetic with a model in big integers. `stet test --scripts` runs them
+all. Nothing checks the times under Speed.
