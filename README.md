@@ -87,8 +87,8 @@ proved.stet.
 - None of the calls under Calls allocates. The compiler checks that, except in a JavaScript build.
 
 The proofs assume the claims of Stet's standard library, and stop where a call returns. Arithmetic
-that you write in an argument, as in `convert(a * b)`, is Stet's own, and panics if it overflows, so
-write `mul(a, b)`. No rule relies on a check at run time.
+that you write in an argument, such as the product in `add(a * b, c)`, is Stet's own, and panics if
+it overflows. No rule relies on a check at run time.
 
 ## What's only tested
 - The text of each failure, and of bounds.
