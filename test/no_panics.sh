@@ -34,8 +34,20 @@ must not panic
 
 pub fn with_high(bounds: Bounds, high: Int) -> Bounds { Bounds(bounds.low, high, bounds.mode) }
 
-pub fn call_each(low: Int, high: Int, mode: Mode, a: Int, b: Int, wide: i128, rounding: Round) {
-  var bounds = Bounds(low, high, :clamp)
+// The package's claims assume any `require`, so it's this proof that shows that no call has one.
+// Each argument of a call has to be a different parameter, or some inputs would be left out.
+pub fn call_each(
+  low: Int,
+  high: Int,
+  first_mode: Mode,
+  mode: Mode,
+  a: Int,
+  b: Int,
+  divisor: Int,
+  wide: i128,
+  rounding: Round,
+) {
+  var bounds = Bounds(low, high, first_mode)
   bounds.mode = mode
   _ = bounds.has(wide)
   _ = bounds.convert(wide) catch _ {}
@@ -43,8 +55,8 @@ pub fn call_each(low: Int, high: Int, mode: Mode, a: Int, b: Int, wide: i128, ro
   _ = bounds.sub(a, b) catch _ {}
   _ = bounds.neg(a) catch _ {}
   _ = bounds.mul(a, b) catch _ {}
-  _ = bounds.div(a, b, rounding) catch _ {}
-  _ = bounds.mul_div(a, a, b, rounding) catch _ {}
+  _ = bounds.div(a, divisor, rounding) catch _ {}
+  _ = bounds.mul_div(a, b, divisor, rounding) catch _ {}
 }
 
 const volume = Bounds(0, 100, :clamp)
