@@ -77,7 +77,8 @@ proved.stet.
 - `Bounds(low, high, mode)` gives just those bounds, and fails exactly when `low > high`.
   `EmptyRange` then holds both numbers.
 - No result is outside the range, and one that fits is the same in every mode.
-- Clamping gives the nearest number in the range, and wrapping takes off only whole turns.
+- Rejecting never changes a result, clamping gives the nearest number in the range, and wrapping
+  takes off only whole turns.
 - Each rounding rule does what the table says.
 - Wrapping each step of any formula of `add`, `sub`, `neg`, `mul` and `convert` equals wrapping once
   at the end, whether or not its numbers are in the range.

@@ -13,6 +13,12 @@ pub proof fn modes_agree_when_it_fits(bounds: Bounds, exact: Int) {
   claim not bounds.rejects(exact) and bounds.bound(exact) == exact
 }
 
+// Rejecting never passes off another number as the true result, and no other mode refuses one.
+pub proof fn only_rejecting_refuses(bounds: Bounds, exact: Int) {
+  claim if bounds.mode == :reject { bounds.rejects(exact) or bounds.bound(exact) == exact }
+  claim if bounds.mode != :reject { not bounds.rejects(exact) }
+}
+
 // No number in the range is nearer to the true result than the clamped one.
 pub proof fn clamping_gives_the_nearest(bounds: Bounds, exact: Int, other: Int) {
   require bounds.mode == :clamp, bounds.low <= other <= bounds.high
