@@ -84,8 +84,11 @@ proved.stet.
   at the end, whether or not its numbers are in the range.
 - Prorating by a fraction from 0 to 1, as `part` over a positive `whole`, succeeds and gives a share
   from 0 to the amount, if the range has both 0 and the amount.
-- No call overflows or panics, and every call ends.
-- None of the calls under Calls allocates. The compiler checks that, except in a JavaScript build.
+- No call overflows or panics, and every call ends. Part of that proof is in test/no_panics.sh,
+  whose program makes every call with any numbers.
+- None of the calls under Calls allocates. The compiler checks that here and in that program, but
+  not in a JavaScript build. To have it checked in yours, write `claim never allocates` in the
+  function that makes the calls.
 
 The proofs assume the claims of Stet's standard library, and stop where a call returns. Arithmetic
 that you write in an argument, such as the product in `add(a * b, c)`, is Stet's own, and panics if
@@ -94,7 +97,7 @@ it overflows. No rule relies on a check at run time.
 ## What's only tested
 - The text of each failure, and of bounds.
 - That your program can't make an empty range. test/no_panics.sh expects the compiler to refuse
-  each way of trying, and proves that a program which makes every call can't panic.
+  each way of trying.
 - This page's example, and the numbers in its table of rounding rules. test/readme.sh runs them in a
   new program that adds the package.
 

@@ -1,6 +1,6 @@
 #!/bin/sh
 # `must not panic` only covers the package's own code, so this checks its users' side: a program has
-# no way to make an empty range, and is proved not to panic whatever numbers it passes.
+# no way to make an empty range, and is proved not to panic or allocate whatever numbers it passes.
 set -eu
 
 package=$PWD
@@ -47,6 +47,8 @@ pub fn call_each(
   wide: i128,
   rounding: Round,
 ) {
+  claim never allocates  // The package's own claims of this aren't checked in a user's program.
+
   var bounds = Bounds(low, high, first_mode)
   bounds.mode = mode
   _ = bounds.has(wide)
