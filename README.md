@@ -64,8 +64,9 @@ Each call rounds by itself, so the prorated shares of an amount needn't add up t
 ## Speed
 None of the calls above allocates, even when it fails. Turning a failure or bounds into text may.
 
-On one x86-64 machine, bench/main.stet measured 1 to 3 ns for a sum or a product, and 7 to 12 ns for
-a call that divides. Wrapping a result divides unless the range's size is a power of two.
+On one x86-64 machine, bench/main.stet measured 1 to 4 ns for a sum or a product, and 10 to 25 ns
+for a call that divides. Wrapping a result divides unless the range's size is a power of two, and
+that's slower for a result that's wider than 64 bits: such a call took 65 to 110 ns.
 
 ## What's proved
 These hold for every range, mode, rounding rule and operand. The claims are in bounded.stet and

@@ -35,7 +35,9 @@ fn main() {
   report("add, wrapped to 16 bits", small, (a, b) => wrapped.add(a, b))
   report("mul, wrapped to 64 bits", large, (a, b) => machine.mul(a, b))
   report("mul, wrapped by a prime", small, (a, b) => prime.mul(a, b))
+  report("mul, wide, wrapped by a prime", large, (a, b) => prime.mul(a, b))
   report("div", small, (a, b) => clamped.div(a, b | 1, :half_even))
   report("mul_div, narrow product", small, (a, b) => clamped.mul_div(a, b, 100_000, :half_even))
   report("mul_div, wide product", large, (a, b) => checked.mul_div(a, b, 3 << 60, :half_even))
+  report("mul_div, wide, then wrapped", large, (a, b) => prime.mul_div(a, b, 7, :half_even))
 }
