@@ -59,7 +59,10 @@ Each division names one of the rules of Stet's own `Round`. There's no default.
 | `:half_up` | to the nearest, and ties away from 0 | 3 | -3 | 4 |
 | `:half_even` | to the nearest, and ties to the even one | 2 | -2 | 4 |
 
-Each call rounds by itself, so the prorated shares of an amount needn't add up to that amount.
+Each call rounds by itself, so the prorated shares of an amount needn't add up to that amount: three
+thirds of 100 cents come to 99. To split an amount exactly, prorate the running total of the parts,
+and take the differences. One, two and three thirds are 33, 67 and 100, so the shares are 33, 34
+and 33.
 
 ## Speed
 None of the calls above allocates, even when it fails. Turning a failure or bounds into text may.
@@ -99,6 +102,7 @@ it overflows. No rule relies on a check at run time.
 - The text of each failure, and of bounds.
 - That your program can't make an empty range. test/no_panics.sh expects the compiler to refuse
   each way of trying.
+- That shares taken from running totals add up to the amount.
 - This page's example, and the numbers in its table of rounding rules. test/readme.sh runs them in a
   new program that adds the package.
 

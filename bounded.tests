@@ -124,3 +124,28 @@ test "multiply-then-divide keeps the whole product" {
   expect every_int(:reject).mul_div(n, n, n, each(Round.all)) == n
   expect percent.mul_div(1 << 62, 100, 1 << 62, :floor) == 100
 }
+
+// Splits an amount as README.md says to.
+fn shares_of(amount: Int, parts: [u32], rounding: Round) -> List<Int> {
+  bounds = every_int(:reject)
+  whole = parts.sum(part => Int(part))
+  var shares = List<Int>(), running_total = 0, given = 0
+  for part in parts {
+    running_total += part
+    due = bounds.mul_div(amount, running_total, whole, rounding)
+    shares.push(bounds.sub(due, given))
+    given = due
+  }
+
+  shares
+}
+
+test "thirds lose a cent, unless they're taken from running totals" {
+  expect 3 * percent.mul_div(100, 1, 3, :half_even) == 99
+  expect shares_of(100, [1, 1, 1], :half_even) == [33, 34, 33]
+}
+
+test "shares from running totals add up" (amount: Int, parts: List<u32>, rounding: Round) {
+  if parts.all(part => part == 0) { return }  // There's no whole to take a share of.
+  expect shares_of(amount, parts, rounding).sum() == amount
+}
