@@ -3,7 +3,14 @@
 ## Open questions about the spec
 - Do "the machine's integers" include the top half of a u64? We took them to be Stet's Int, the
   signed 64-bit integers, so a range can't end above 2^63 - 1. A u64 can still be converted into a
-  range.
+  range, but it can't be an end or an operand without a conversion to Int. Allowing it would need
+  wider results, and products that don't fit in an i128.
+- Should a program be able to save bounds, as in a settings file? Today it saves the two ends and
+  the mode itself. The package could do that, and refuse an empty range as it's read, but it would
+  then have a saved format to keep.
+- Should there be a call that splits an amount into shares that add up to it? The spec only asks for
+  multiply-then-divide, so each share is rounded by itself, and README.md shows how to split
+  exactly.
 
 ## Rules that must always hold
 1. I get what unlimited integers would give, with my bounds applied once, at the end.
