@@ -3,6 +3,8 @@
 
 pub module
 
+import json { Json }
+
 must not panic
 must terminate
 
@@ -19,6 +21,10 @@ pub type Mode = reject | clamp | wrap
 //
 // The ends are readonly, since a caller who could write them could cross them, and would panic.
 pub type Bounds { pub readonly low: Int, pub readonly high: Int, pub mode: Mode } where low <= high
+
+// The names of the fields and of the modes are in users' saved data, so they have to stay. A reader
+// tests the `where`, and so refuses an empty range.
+pub Bounds is Json
 
 // There are no numbers from `low` to `high`.
 pub data EmptyRange { low: Int, high: Int }

@@ -1,0 +1,106 @@
+// Saves and reads bounds as a user's program does, with only what the package makes public.
+import bounded { Bounds, Mode, OutOfRange }
+import json { Json }
+
+data Account is Json { name: Text, limit: Bounds }
+data Mixer is Json { ranges: List<Bounds> }
+
+// The same fields as bounds, but with no rule, so that it can write an empty range.
+data Unchecked is Json { low: Int, high: Int, mode: Mode }
+
+const account = Account { name: "x", limit: Bounds(0, 5, :reject) }
+const widest = Bounds(Int.min_value(), Int.max_value(), :clamp)
+const mixer = Mixer { ranges: [Bounds(0, 5, :reject), Bounds(-300, -7, :wrap), widest] }
+
+test "an account is saved with its limit, which works when it's read back" {
+  saved = `{"name":"x","limit":{"low":0,"high":5,"mode":"reject"}}`
+  expect json.encode(account) == saved
+
+  loaded = json.decode<Account>(saved)
+  expect loaded == account
+  expect loaded.limit.add(3, 3) fails OutOfRange { value: 6, low: 0, high: 5 }
+}
+
+test "JSON is read in any order, and written in one" {
+  bounds = json.decode<Bounds>(`{"mode":"wrap","high":7,"low":7}`)
+  expect bounds == Bounds(7, 7, :wrap)
+  expect json.encode(bounds) == `{"low":7,"high":7,"mode":"wrap"}`
+  expect bounds.add(1, 1) == 7
+}
+
+test "the widest range is saved exactly" {
+  saved = `{"low":-9223372036854775808,"high":9223372036854775807,"mode":"clamp"}`
+  expect json.decode<Bounds>(saved) == widest
+  expect json.encode(widest) == saved
+}
+
+test "a list of bounds has the JSON that 71adba2 wrote" {
+  ranges = `[{"low":0,"high":5,"mode":"reject"},{"low":-300,"high":-7,"mode":"wrap"},`
+    + `{"low":-9223372036854775808,"high":9223372036854775807,"mode":"clamp"}]`
+
+  expect json.decode<Mixer>(`{"ranges":` + ranges + "}") == mixer
+  expect json.encode(mixer) == `{"ranges":` + ranges + "}"
+  expect json.decode<List<Bounds>>(ranges) == mixer.ranges
+  expect json.encode(mixer.ranges) == ranges
+}
+
+// Expects an error from the text by itself, in a record and in a list.
+fn expect_refused(limit: Str) {
+  expect json.decode<Bounds>(limit) fails json.Error
+  expect json.try_decode<Bounds>(limit) is none
+  expect json.decode<Account>(`{"name":"x","limit":` + limit + "}") fails json.Error
+  expect json.decode<List<Bounds>>("[{json.encode(widest)},{limit}]") fails json.Error
+}
+
+test "JSON that holds an empty range is refused" {
+  expect_refused(
+    each(
+      `{"low":9,"high":5,"mode":"reject"}`,
+      `{"mode":"wrap","high":5,"low":6}`,
+      `{"low":9223372036854775807,"high":-9223372036854775808,"mode":"clamp"}`,
+      `{"low":0,"high":5,"mode":"reject","low":9}`,
+    )
+  )
+}
+
+test "an end has to be a whole number that fits in an Int" {
+  expect_refused(
+    each(
+      `{"low":0,"high":9223372036854775808,"mode":"clamp"}`,
+      `{"low":-9223372036854775809,"high":0,"mode":"clamp"}`,
+      `{"low":0,"high":18446744073709551621,"mode":"clamp"}`,  // This would wrap to 5.
+      `{"low":0,"high":5.5,"mode":"clamp"}`,
+      `{"low":0,"high":5.0000000000000000001,"mode":"clamp"}`,  // As a float, this would be 5.
+      `{"low":0,"high":"5","mode":"clamp"}`,
+      `{"low":null,"high":5,"mode":"clamp"}`,
+    )
+  )
+}
+
+test "an unknown mode is refused" {
+  expect_refused(`{"low":0,"high":5,"mode":` + each(`"saturate"`, `"Clamp"`, "0", "null") + "}")
+}
+
+test "nothing that's missing gets a default" {
+  expect_refused(
+    each(`{"low":0,"high":5}`, `{"high":5,"mode":"clamp"}`, `{"low":0,"mode":"clamp"}`, `{}`)
+  )
+}
+
+test "an end may be written as 5.0, but not in a way that a float may have rounded" {
+  expect json.decode<Bounds>(`{"low":0.0,"high":5.0,"mode":"reject"}`) == account.limit
+  expect_refused(`{"low":0,"high":9007199254740993.0,"mode":"wrap"}`)
+  expect_refused(`{"low":0,"high":1e2,"mode":"wrap"}`)
+}
+
+test "an unknown member is skipped, unless the reader is strict" {
+  saved = `{"low":0,"high":5,"mode":"reject","step":1}`
+  expect json.decode<Bounds>(saved) == account.limit
+  expect json.decode_strict<Bounds>(saved) fails json.Error
+}
+
+test "reading accepts just the ranges that can be made" (fields: Unchecked) {
+  made: Bounds? = Bounds(fields.low, fields.high, fields.mode) catch _ { none }
+  expect json.try_decode<Bounds>(json.encode(fields)) == made
+  if made is some(bounds) { expect json.encode(bounds) == json.encode(fields) }
+}
