@@ -27,8 +27,7 @@ don't carry their bounds. An operand needn't be in the range, since only the res
 
 You can read `bounds.low` and `bounds.high`, but you can't set them, or write bounds as a record, so
 a range is never empty. To move an end, make new bounds: `Bounds(bounds.low, high, bounds.mode)`.
-Bounds can't be saved as bytes, or generated for your tests. For those, use two Ints and a `Mode`,
-and call `Bounds(...)`.
+Bounds can't be generated for your tests. There, use two Ints and a `Mode`, and call `Bounds(...)`.
 
 | Call | What it gives |
 |-|-|

@@ -3,6 +3,7 @@
 
 pub module
 
+import bytes { Bytes }
 import json { Json }
 
 must not panic
@@ -24,7 +25,7 @@ pub type Bounds { pub readonly low: Int, pub readonly high: Int, pub mode: Mode 
 
 // The names of the fields and of the modes are in users' saved data, so they have to stay. A reader
 // tests the `where`, and so refuses an empty range.
-pub Bounds is Json
+pub Bounds is Json, Bytes
 
 // There are no numbers from `low` to `high`.
 pub data EmptyRange { low: Int, high: Int }

@@ -1,12 +1,14 @@
 // Saves and reads bounds as a user's program does, with only what the package makes public.
 import bounded { Bounds, Mode, OutOfRange }
+import bytes { Bytes }
+import codec
 import json { Json }
 
-data Account is Json { name: Text, limit: Bounds }
-data Mixer is Json { ranges: List<Bounds> }
+data Account is Json, Bytes { name: Text, limit: Bounds }
+data Mixer is Json, Bytes { ranges: List<Bounds> }
 
 // The same fields as bounds, but with no rule, so that it can write an empty range.
-data Unchecked is Json { low: Int, high: Int, mode: Mode }
+data Unchecked is Json, Bytes { low: Int, high: Int, mode: Mode }
 
 const account = Account { name: "x", limit: Bounds(0, 5, :reject) }
 const widest = Bounds(Int.min_value(), Int.max_value(), :clamp)
@@ -32,6 +34,7 @@ test "the widest range is saved exactly" {
   saved = `{"low":-9223372036854775808,"high":9223372036854775807,"mode":"clamp"}`
   expect json.decode<Bounds>(saved) == widest
   expect json.encode(widest) == saved
+  expect bytes.try_decode<Bounds>(bytes.encode(widest)) == widest
 }
 
 test "a list of bounds has the JSON that 71adba2 wrote" {
@@ -102,5 +105,66 @@ test "an unknown member is skipped, unless the reader is strict" {
 test "reading accepts just the ranges that can be made" (fields: Unchecked) {
   made: Bounds? = Bounds(fields.low, fields.high, fields.mode) catch _ { none }
   expect json.try_decode<Bounds>(json.encode(fields)) == made
-  if made is some(bounds) { expect json.encode(bounds) == json.encode(fields) }
+  expect bytes.try_decode<Bounds>(bytes.encode(fields)) == made
+  if made is some(bounds) {
+    expect json.encode(bounds) == json.encode(fields)
+    expect bytes.encode(bounds) == bytes.encode(fields)
+  }
+}
+
+// 71adba2 wrote these bytes for `account` and `mixer`, so they must never change.
+const old_account = "82df30eeeb4178837c0cd0252084c0f24f0005"
+
+const old_mixer =
+  "811468a3037c0cd0252084c0f24f0005c07e8b392b0126c092543fffffffffffffff7f1fffffffffffffff7f"
+
+fn from_hex(digits: Str) -> List<u8> { codec.from_hex(digits) else panic("it isn't hex") }
+
+test "an account has the bytes that 71adba2 wrote" {
+  expect bytes.try_decode<Account>(from_hex(old_account)) == account
+  expect codec.hex(bytes.encode(account)) == old_account
+}
+
+test "a list of bounds has the bytes that 71adba2 wrote" {
+  expect bytes.try_decode<Mixer>(from_hex(old_mixer)) == mixer
+  expect codec.hex(bytes.encode(mixer)) == old_mixer
+  expect bytes.try_decode<List<Bounds>>(bytes.encode(mixer.ranges)) == mixer.ranges
+}
+
+test "bytes that hold an empty range are refused" {
+  expect bytes.try_decode<Account>(from_hex(old_account.replace("0005", "0905"))) is none
+
+  // A list is laid out as a table, which is read in another way.
+  expect bytes.try_decode<Mixer>(from_hex(old_mixer.replace("0005", "0905"))) is none
+}
+
+// Each of these differs from bounds in one field.
+data NoLow is Bytes { high: Int, mode: Mode }
+data NoHigh is Bytes { low: Int, mode: Mode }
+data NoMode is Bytes { low: Int, high: Int }
+data UnsignedEnd is Bytes { low: Int, high: u64, mode: Mode }
+data FloatEnd is Bytes { low: Int, high: F64, mode: Mode }
+data OtherMode is Bytes { low: Int, high: Int, mode: OtherModes }
+type OtherModes = clamp | saturate
+
+fn read_as_bounds<T: Bytes<bytes.Anywhere>>(record: T) -> Bounds? {
+  bytes.try_decode<Bounds>(bytes.encode(record))
+}
+
+test "bytes with a missing field are refused" {
+  expect read_as_bounds(NoLow { high: 5, mode: :clamp }) is none
+  expect read_as_bounds(NoHigh { low: 0, mode: :clamp }) is none
+  expect read_as_bounds(NoMode { low: 0, high: 5 }) is none
+}
+
+test "bytes with an end that isn't an Int are refused" {
+  low = Int.min_value()  // Whatever Int the high end was taken for, the range wouldn't be empty.
+  expect read_as_bounds(UnsignedEnd { low, high: (1 << 63) - 1, mode: :clamp }) == widest
+  expect read_as_bounds(UnsignedEnd { low, high: 1 << 63, mode: :clamp }) is none
+  expect read_as_bounds(FloatEnd { low, high: 5.5, mode: :clamp }) is none
+}
+
+test "bytes with an unknown mode are refused" {
+  expect read_as_bounds(OtherMode { low: 0, high: 5, mode: :clamp }) == Bounds(0, 5, :clamp)
+  expect read_as_bounds(OtherMode { low: 0, high: 5, mode: :saturate }) is none
 }
