@@ -1,5 +1,7 @@
 // Laws that check the definitions in bounded.stet against what a user expects. This file is only
 // here for its proofs, and the package's users can't import it.
+import bytes
+import json
 import ./bounded { Bounds, quotient }
 
 // No result is outside the range.
@@ -81,6 +83,25 @@ pub proof fn a_share_is_within_its_amount(
 proof fn rounding_stays_between(dividend: Int, divisor: Int, rounding: Round, low: Int, high: Int) {
   require divisor > 0, low * divisor <= dividend <= high * divisor
   claim low <= quotient(dividend, divisor, rounding) <= high
+}
+
+// Bounds read back with the same ends and mode, from either format and by either reader of JSON.
+pub fn saved_bounds_read_back(bounds: Bounds) -> (Bounds, Bounds?, Bounds?) {
+  claim succeeds and result.0 == bounds and result.1 == bounds and result.2 == bounds
+
+  text = json.encode(bounds)
+  (
+    json.decode<Bounds>(text),
+    json.try_decode<Bounds>(text),
+    bytes.try_decode<Bounds>(bytes.encode(bounds)),
+  )
+}
+
+// So does a list of them, which bytes lay out in another way.
+pub fn saved_lists_read_back(all: List<Bounds>) -> (List<Bounds>, List<Bounds>?) {
+  claim succeeds and result.0 == all and result.1 == all
+
+  (json.decode<List<Bounds>>(json.encode(all)), bytes.try_decode<List<Bounds>>(bytes.encode(all)))
 }
 
 // Any calculation that's made of additions, subtractions, negations and multiplications. A chain is

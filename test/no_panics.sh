@@ -1,6 +1,7 @@
 #!/bin/sh
 # `must not panic` only covers the package's own code, so this checks its users' side: a program has
 # no way to make an empty range, and is proved not to panic or allocate whatever numbers it passes.
+# It's also proved not to panic whatever data it reads.
 set -eu
 
 package=$PWD
@@ -24,6 +25,14 @@ refused private-field 'pub fn set(edit bounds: Bounds, n: Int) { bounds.high = n
 refused private-field 'pub fn set(edit bounds: Bounds, n: Int) { bounds.low = n }'
 refused private-field 'pub fn make(n: Int) -> Bounds { Bounds { low: 0, high: n, mode: :clamp } }'
 refused private-field 'pub fn make(from: Bounds, n: Int) -> Bounds { Bounds { ..from, high: n } }'
+for end in low high; do
+  refused private-field "import json
+pub fn load(text: Str) -> Bounds {
+  var bounds = json.decode<Bounds>(text)
+  bounds.$end = 9
+  bounds
+}"
+done
 refused 'from 0 to -5 is empty' 'pub const empty = Bounds(0, -5, :clamp)'
 rm src/misuse.stet
 
@@ -68,5 +77,32 @@ expect with_high(volume, 100) == volume
 expect "{volume}" == "Bounds \{ low: 0, high: 100, mode: clamp }"
 END
 
+cat > src/save.stet <<'END'
+import bytes { Bytes }
+import json { Json }
+import local/bounded { Bounds }
+
+must not panic
+
+pub data Account is Json, Bytes { name: Text, limit: Bounds }
+
+pub fn read_each(text: Str, saved: [u8]) {
+  _ = json.decode<Bounds>(saved) catch _ {}
+  _ = json.decode<Account>(saved) catch _ {}
+  _ = json.decode<List<Bounds>>(saved) catch _ {}
+  _ = json.try_decode<Bounds>(text)
+  _ = bytes.try_decode<Bounds>(saved)
+  _ = bytes.try_decode<Account>(saved)
+  _ = bytes.try_decode<List<Bounds>>(saved)
+}
+
+pub fn read_back(account: Account) -> (Account, Account?) {
+  claim succeeds and result.0 == account and result.1 == account
+
+  (json.decode<Account>(json.encode(account)), bytes.try_decode<Account>(bytes.encode(account)))
+}
+END
+
+stet prove src/save.stet
 stet prove src/use.stet
 stet test src/use.stet

@@ -168,3 +168,21 @@ test "bytes with an unknown mode are refused" {
   expect read_as_bounds(OtherMode { low: 0, high: 5, mode: :clamp }) == Bounds(0, 5, :clamp)
   expect read_as_bounds(OtherMode { low: 0, high: 5, mode: :saturate }) is none
 }
+
+test "damaged bytes give an error or a range that isn't empty" {
+  saved = from_hex(old_mixer)
+  for at in 0..saved.size {
+    expect bytes.try_decode<Mixer>(saved[..at]) is none
+
+    var damaged = copy saved
+    for byte in 0..256 {
+      damaged[at] = u8(byte)
+      loaded = bytes.try_decode<Mixer>(damaged) else continue
+
+      // The compiler may take `low <= high` for granted of bounds, so this looks at a copy.
+      for fields in json.decode<List<Unchecked>>(json.encode(loaded.ranges)) {
+        expect fields.low <= fields.high
+      }
+    }
+  }
+}
