@@ -19,3 +19,9 @@ None.
     crash. Nothing is swapped, clamped or given a default.
 11. Bounds that I saved with an earlier version, such as 71adba2, read as the same bounds, from JSON
     and from bytes.
+
+## Other rules that a user would notice
+- In JSON, an end such as `5.0` reads as 5. One with an exponent, such as `1e2`, is refused, and so
+  is a long one with a point, which a float may have rounded.
+- In JSON, a member other than `low`, `high` and `mode` is skipped, except by `json.decode_strict`.
+  One of those three that appears twice is refused.

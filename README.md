@@ -65,8 +65,37 @@ thirds of 100 cents come to 99. To split an amount exactly, prorate the running 
 and take the differences. One, two and three thirds are 33, 67 and 100, so the shares are 33, 34
 and 33.
 
+## Saving
+Bounds can be written and read as JSON and as bytes, by themselves or in your own records and lists.
+
+```stet
+import bytes { Bytes }
+import json { Json }
+import local/bounded { Bounds }
+
+data Account is Json, Bytes { name: Text, limit: Bounds }
+
+const account = Account { name: "x", limit: Bounds(0, 5, :reject) }
+const saved = `{"name":"x","limit":{"low":0,"high":5,"mode":"reject"}}`
+
+expect json.encode(account) == saved
+expect json.decode<Account>(saved) == account
+expect bytes.try_decode<Account>(bytes.encode(account)) == account
+expect json.decode<Bounds>(`{"low":9,"high":5,"mode":"reject"}`) fails json.Error
+```
+
+The JSON has `low`, `high` and `mode`, which are written in that order and read in any. The mode is
+`"reject"`, `"clamp"` or `"wrap"`. The ends are exact whole numbers, though another language's
+reader, such as JavaScript's `JSON.parse`, may round one that's beyond 2^53. The bytes are a record
+of the same three fields, in Stet's binary format. Both forms are the ones that 71adba2 wrote.
+
+Reading fails if `low` is above `high`, an end isn't a whole number that fits in an Int, the mode is
+unknown, or any of the three is missing. Nothing is swapped, clamped or given a default.
+`json.decode` then fails with a `json.Error`, and either format's `try_decode` returns none.
+
 ## Speed
-None of the calls above allocates, even when it fails. Turning a failure or bounds into text may.
+None of the calls under Calls allocates, even when it fails. Saving or reading bounds may, and so
+may turning a failure or bounds into text.
 
 On one x86-64 machine, bench/main.stet measured 1 to 4 ns for a sum or a product, and 10 to 25 ns
 for a call that divides. Wrapping a result divides unless the range's size is a power of two, and
@@ -94,18 +123,27 @@ proved.stet.
 - None of the calls under Calls allocates. The compiler checks that here and in that program, but
   not in a JavaScript build. To have it checked in yours, write `claim never allocates` in the
   function that makes the calls.
+- Bounds that you save read back with the same ends and mode, from JSON and from bytes. That's
+  proved for bounds by themselves and in a list, and in test/no_panics.sh for the Account above.
+- Reading any of those three never panics, whatever is in the data. That proof is in
+  test/no_panics.sh too.
 
 The proofs assume the claims of Stet's standard library, and stop where a call returns. Arithmetic
 that you write in an argument, such as the product in `add(a * b, c)`, is Stet's own, and panics if
-it overflows. No rule relies on a check at run time.
+it overflows.
+
+One rule relies on a check at run time. A range that you read is never empty because Stet's readers
+check `low <= high` on every read, and fail if it's false.
 
 ## What's only tested
 - The text of each failure, and of bounds.
 - That your program can't make an empty range. test/no_panics.sh expects the compiler to refuse
   each way of trying.
+- That reading refuses an empty range, a bad end, an unknown mode and a missing field.
+- The exact JSON and bytes, and that what 71adba2 wrote still reads as the same bounds.
 - That shares taken from running totals add up to the amount.
-- This page's example, and the numbers in its table of rounding rules. test/readme.sh runs them in a
-  new program that adds the package.
+- This page's examples, and the numbers in its table of rounding rules. test/readme.sh runs them in
+  a new program that adds the package.
 
 The tests also compare the arithmetic with a model in big integers. `stet test --scripts` runs them
 all. Nothing checks the times under Speed.

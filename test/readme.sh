@@ -1,5 +1,5 @@
 #!/bin/sh
-# Follows README.md as a new user would: adds the package to an empty program, and runs the example
+# Follows README.md as a new user would: adds the package to an empty program, and runs each example
 # there. It also tries each answer in the table of rounding rules. It starts in the package's folder.
 set -eu
 
@@ -10,7 +10,10 @@ cd "$program"
 stet new . tool empty
 stet add "$package" local/bounded
 
-awk '/^```/ { is_code = ($0 == "```stet"); next } is_code' "$package/README.md" > src/example.stet
+awk '
+  /^```/ { is_code = ($0 == "```stet"); count += is_code; next }
+  is_code { print > ("src/example_" count ".stet") }
+' "$package/README.md"
 
 # The table's heading has the divisions, such as "5 / 2", and each row has one rule's answers.
 awk -F ' *[|] *' '
@@ -25,7 +28,7 @@ awk -F ' *[|] *' '
   }
 ' "$package/README.md" > src/rounding.stet
 
-for file in src/example.stet src/rounding.stet; do
+for file in src/example_*.stet src/rounding.stet; do
   # A file with no tests would pass, so a change to the README's layout mustn't leave one empty.
   if ! grep -q '^expect ' "$file"; then
     echo "README.md gave nothing to test for $file" >&2
