@@ -5,8 +5,10 @@ None.
 
 ## Rules that must always hold
 1. I get what unlimited integers would give, with my bounds applied once, at the end.
-2. I never get a number outside my range, and a result that fits is the same in every mode.
-3. A quotient is rounded once, by the rule that I named, before the bounds are applied.
+2. I never get a result or a share outside my range, and one that fits is the same in every mode.
+   A split's leftover reports what the bounds changed, so it's exact and isn't bounded.
+3. A quotient is rounded once, before the bounds are applied: by the rule that I named, or in a
+   split by rule 13.
 4. Wrapping at each step of some additions, subtractions and multiplications gives me the same
    answer as wrapping once at the end.
 5. Dividing by zero is an error in every mode.
@@ -19,6 +21,18 @@ None.
     crash. Nothing is swapped, clamped or given a default.
 11. Bounds that I saved with an earlier version, such as 71adba2, read as the same bounds, from JSON
     and from bytes.
+12. My shares and the leftover add up to exactly my amount, and the leftover is 0 whenever every
+    true share fits my range.
+13. A true share is its exact part, rounded toward zero. The units still missing go one each to the
+    shares that lost the largest fractions, and among equal fractions to the earlier. A negative
+    amount gives its positive twin's true shares, negated. An equal split is one by weights of 1.
+14. The bounds apply once to each true share, even one of 0, and never to the amount or the weights.
+    What they take from one share, or add to it, isn't passed to the others.
+15. A split reports the first of these that applies: room of the wrong size, the first negative
+    weight, weights that total 0 (or none), and the first true share that's rejected.
+16. After a split fails, my room holds just what it held before. What it held never affects the
+    shares.
+17. A split of a million weights, of any size, takes a few seconds at most.
 
 ## Other rules that a user would notice
 - In JSON, an end such as `5.0` reads as 5. One with an exponent, such as `1e2`, is refused, and so
