@@ -1,11 +1,17 @@
 // Splits amounts as a user's program does, with only what the package makes public.
-import bounded { Bounds, DivisionByZero, Mode, OutOfRange }
+import bounded { Bounds, DivisionByZero, Mode, NegativeWeight, OutOfRange, SizeMismatch }
 
 const least = Int.min_value()
 const most = Int.max_value()
 const widest = Bounds(least, most, :reject)
 
-// Returns the shares and the leftover.
+// These return the shares and the leftover.
+fn by_weights(bounds: Bounds, amount: Int, weights: [Int]) -> (List<Int>, i128) {
+  var shares = List.filled(weights.size, 7)
+  leftover = bounds.split(amount, weights, edit shares)
+  (shares, leftover)
+}
+
 fn equally(bounds: Bounds, amount: Int, count: Size) -> (List<Int>, i128) {
   var shares = List.filled(count, 7)
   leftover = bounds.split_equally(amount, edit shares)
@@ -40,4 +46,70 @@ test "an equal split that's rejected at its last share writes none" {
   }
 
   expect shares == [7, 8, 9]
+}
+
+test "the missing units go to the shares that lost the most" {
+  expect by_weights(widest, 10, [13, 42, 45]) == ([1, 4, 5], 0)
+  expect by_weights(widest, 10, [45, 13, 42]) == ([5, 1, 4], 0)
+  expect by_weights(widest, -10, [13, 42, 45]) == ([-1, -4, -5], 0)
+}
+
+test "among equal fractions the earlier share comes first, whatever its weight" {
+  expect by_weights(widest, 2, [0, 1, 3]) == ([0, 1, 1], 0)
+  expect by_weights(widest, 2, [0, 3, 1]) == ([0, 2, 0], 0)
+}
+
+test "amounts and weights can be as large as an Int, and their total larger" {
+  expect by_weights(widest, least, [most, most, most])
+    == ([-3074457345618258603, -3074457345618258603, -3074457345618258602], 0)
+  expect by_weights(widest, least, [0, 5]) == ([0, least], 0)
+  expect by_weights(widest, most, [most - 1, most])
+    == ([4611686018427387903, 4611686018427387904], 0)
+}
+
+test "what the bounds take from a share goes to the leftover" {
+  expect by_weights(widest, 101, [1, 5, 6]) == ([8, 42, 51], 0)
+  expect by_weights(Bounds(0, 40, :clamp), 101, [1, 5, 6]) == ([8, 40, 40], 13)
+  expect by_weights(Bounds(0, 40, :wrap), 101, [1, 5, 6]) == ([8, 1, 10], 82)
+}
+
+test "the first share that's out of range is rejected, and none is written" {
+  var shares = [7, 7, 7]
+  expect Bounds(0, 40, :reject).split(101, [1, 5, 6], edit shares) fails OutOfRange {
+    value: 42,
+    low: 0,
+    high: 40,
+  }
+
+  expect shares == [7, 7, 7]
+}
+
+test "the bounds apply even to a true share of 0" {
+  expect by_weights(Bounds(5, 40, :clamp), 10, [0, 1]) == ([5, 10], -5)
+}
+
+test "the wrong room is reported before the first negative weight, and that before a total of 0" {
+  bounds = Bounds(least, most, each(Mode.all))
+  var four = [7, 7, 7, 7], two = [7, 7]
+  expect bounds.split(100, [1, 1, -2, -3], edit four) fails NegativeWeight {
+    weight: -2,
+    position: 2,
+  }
+
+  expect bounds.split(100, [1, 1, -2, -3], edit two) fails SizeMismatch { room: 2, weights: 4 }
+  expect bounds.split(100, [1, -1], edit two) fails NegativeWeight { weight: -1, position: 1 }
+  expect bounds.split(100, [], edit two) fails SizeMismatch { room: 2, weights: 0 }
+  expect four == [7, 7, 7, 7] and two == [7, 7]
+}
+
+test "no weight to split by is division by zero" {
+  bounds = Bounds(least, most, each(Mode.all))
+  expect by_weights(bounds, 0, [0, 0]) fails DivisionByZero
+  expect by_weights(bounds, 5, []) fails DivisionByZero
+}
+
+test "a split's failure says what went wrong" {
+  expect "{SizeMismatch { room: 2, weights: 4 }}"
+    == "the room's size is 2, but the number of weights is 4"
+  expect "{NegativeWeight { weight: -2, position: 3 }}" == "the weight -2 at position 3 is negative"
 }
