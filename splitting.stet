@@ -25,6 +25,28 @@ NegativeWeight is Shown {
 // as it was.
 pub fn Bounds.split(self, amount: Int, weights: [Int], edit shares: [Int]) -> i128
     fails SizeMismatch | NegativeWeight | DivisionByZero | OutOfRange {
+  spec has_room = (old shares).size == weights.size
+  spec exact = true_shares(amount, weights)
+
+  claim if not has_room {
+    fails SizeMismatch
+  } else if any weight in weights { weight < 0 } {
+    fails NegativeWeight
+  } else if weights.sum() == 0 {
+    fails DivisionByZero
+  } else if @rejects_any(exact) {
+    fails OutOfRange
+  } else {
+    succeeds
+  }
+
+  claim if fails SizeMismatch(e) { e.room == shares.size and e.weights == weights.size }
+  claim if fails NegativeWeight(e) { e.reports_first(weights) }
+  claim if fails OutOfRange(e) { e.reports_first(self, exact) }
+  claim if fails { shares == old shares }
+  claim if succeeds { @bounds_each(exact, shares) }
+  claim if succeeds { shares.sum() + result == amount }
+  claim if succeeds and every share in exact { @low <= share <= @high } { result == 0 }
   claim never allocates
 
   if shares.size != weights.size {
@@ -40,7 +62,8 @@ pub fn Bounds.split(self, amount: Int, weights: [Int], edit shares: [Int]) -> i1
 
   rate = Rate { amount: u64(i128(amount).abs()), total }
   cutoff = find_cutoff(rate, weights)
-  @fill(edit shares, amount, at => {
+  proof cutoff_gives_true_shares(amount, weights, cutoff.lost, cutoff.ties_end)
+  @fill(edit shares, amount, proof_only(exact), at => {
     part = rate.part(weights[at])
     (part.whole + Int(cutoff.admits(part.lost, at))) * amount.sign()
   })
@@ -51,6 +74,21 @@ pub fn Bounds.split(self, amount: Int, weights: [Int], edit shares: [Int]) -> i1
 // was.
 pub fn Bounds.split_equally(self, amount: Int, edit shares: [Int]) -> i128
     fails DivisionByZero | OutOfRange {
+  spec exact = true_shares(amount, ones((old shares).size))
+
+  claim if shares.size == 0 {
+    fails DivisionByZero
+  } else if @rejects_any(exact) {
+    fails OutOfRange
+  } else {
+    succeeds
+  }
+
+  claim if fails OutOfRange(e) { e.reports_first(self, exact) }
+  claim if fails { shares == old shares }
+  claim if succeeds { @bounds_each(exact, shares) }
+  claim if succeeds { shares.sum() + result == amount }
+  claim if succeeds and every share in exact { @low <= share <= @high } { result == 0 }
   claim never allocates
 
   if shares.is_empty() { fail DivisionByZero {} }
@@ -58,36 +96,90 @@ pub fn Bounds.split_equally(self, amount: Int, edit shares: [Int]) -> i128
   // Every share loses the same fraction, so the missing units go to the first ones.
   whole = amount / shares.size
   missing = (amount % shares.size).abs()
-  @fill(edit shares, amount, at => i128(whole) + if at < missing { amount.sign() } else { 0 })
+  proof equal_weights_tie(amount, shares.size, whole, missing)
+  @fill(
+    edit shares,
+    amount,
+    proof_only(exact),
+    at => i128(whole) + if at < missing { amount.sign() } else { 0 },
+  )
 }
 
 // Applies the bounds to the true share at each position, and returns what's left of the amount.
-fn Bounds.fill(self, edit shares: [Int], amount: Int, true_share: fn(Int) -> i128) -> i128
-    fails OutOfRange {
+fn Bounds.fill(
+  self,
+  edit shares: [Int],
+  amount: Int,
+  exact: ProofOnly<List<Int>>,
+  share_at: fn(Int) -> i128,
+) -> i128 fails OutOfRange {
+  proved require exact.size == shares.size and exact.sum() == amount
+  proved require every at in 0..shares.size { share_at(at) == exact[at] }
+
+  claim fails == @rejects_any(exact)
+  claim if fails OutOfRange(e) { e.reports_first(self, exact) and shares == old shares }
+  claim if succeeds {
+    @bounds_each(exact, shares) and shares.sum() + result == amount
+  }
+
+  claim if succeeds and every share in exact { @low <= share <= @high } { result == 0 }
+
   // Any rejection has to come before the first share is written.
   if @mode == :reject {
-    for at in 0..shares.size { _ = @convert(true_share(at)) }
+    for at in 0..shares.size {
+      invariant every done in 0..at { not @rejects(exact[done]) }
+
+      _ = @convert(share_at(at))
+    }
   }
 
   var leftover = i128(amount)
   for at in 0..shares.size {
-    shares[at] = @convert(true_share(at))
+    invariant every done in 0..at { shares[done] == @bound(exact[done]) }
+    invariant leftover == amount - shares[..at].sum()
+
+    shares[at] = @convert(share_at(at))
     leftover -= shares[at]
   }
 
+  prove if every share in exact { @low <= share <= @high } { shares == exact }
   leftover
 }
 
 // The size of an amount, and the total of the weights that it's spread over.
-type Rate { amount: u64, total: i128 }
+type Rate { amount: u64, total: i128 } where amount <= 1 << 63 and 0 < total < 1 << 126
 
 // An exact part, which is `whole` units and a fraction, `lost` over the total of the weights.
 type Part { whole: i128, lost: i128 }
 
 fn Rate.part(self, weight: Int) -> Part {
+  require weight >= 0
+  claim result.whole == whole_units(@amount, weight, @total)
+  claim result.lost == lost_fraction(@amount, weight, @total)
+
   product = i128(@amount) * weight
-  whole = product / @total
-  Part { whole, lost: product - whole * @total }
+  Part { whole: product / @total, lost: product % @total }
+}
+
+// The missing units are what the lost fractions add up to. Their numerators' sum may not fit even
+// in an i128, so each whole unit is carried out as it fills.
+fn count_missing(rate: Rate, weights: [Int]) -> Int {
+  require every weight in weights { weight >= 0 }
+  proved require rate.total == weights.sum()
+  spec lost = lost_fractions(rate.amount, weights)
+
+  claim result == missing_units(rate.amount, weights)
+
+  var units = 0, fraction = i128(0)
+  for at, weight in weights {
+    invariant 0 <= fraction < rate.total and units * rate.total + fraction == lost[..at].sum()
+
+    fraction += rate.part(weight).lost
+    if fraction >= rate.total { (units, fraction) = (units + 1, fraction - rate.total) }
+  }
+
+  proof few_units_are_missing(rate.amount, weights)
+  units
 }
 
 // Which shares get a missing unit: those that lost more than `lost`, and those that lost just that
@@ -102,20 +194,114 @@ fn Cutoff.admits(self, lost: i128, at: Int) -> Bool {
 // caller's room until it knows that it will succeed. So this bisects their range, and works them
 // out again in each pass. That takes at most one pass for each bit of the total.
 fn find_cutoff(rate: Rate, weights: [Int]) -> Cutoff {
-  missing = rate.amount - weights.sum(weight => rate.part(weight).whole)
+  require every weight in weights { weight >= 0 }
+  proved require rate.total == weights.sum()
+  spec lost = lost_fractions(rate.amount, weights)
 
+  claim 0 <= result.ties_end <= weights.size
+  claim admitted(lost, result.lost, result.ties_end) == missing_units(rate.amount, weights)
+
+  proof few_units_are_missing(rate.amount, weights)
+  missing = count_missing(rate, weights)
+  prove lost.count(each => each > rate.total - 1) == 0
+  prove missing <= lost.count(each => each >= 0)
   var low = i128(0), high = rate.total - 1, above_high = 0
   while low < high and above_high < missing {
+    invariant 0 <= low <= high < rate.total
+    invariant above_high == lost.count(each => each > high)
+    invariant above_high <= missing <= lost.count(each => each >= low)
+    decreases high - low
+
     middle = low + (high - low) / 2
     above = weights.count(weight => rate.part(weight).lost > middle)
+    prove above == lost.count(each => each > middle)
+    prove above == lost.count(each => each >= middle + 1)
     if above > missing { low = middle + 1 } else { (high, above_high) = (middle, above) }
   }
 
-  var given = above_high, ties_end = 0
-  while given < missing {
-    if rate.part(weights[ties_end]).lost == high { given += 1 }
-    ties_end += 1
+  prove missing <= above_high + lost.count(each => each == high)
+  var given = above_high
+  for at, weight in weights {
+    invariant given == above_high + lost[..at].count(each => each == high) and given <= missing
+
+    if given == missing { return Cutoff { lost: high, ties_end: at } }
+    if rate.part(weight).lost == high { given += 1 }
   }
 
-  Cutoff { lost: high, ties_end }
+  Cutoff { lost: high, ties_end: weights.size }
+}
+
+// The claims above are written in terms of these definitions, which are never compiled.
+
+// Whether there's something to split by, and no weight is negative.
+pub spec fn can_split(weights: [Int]) -> Bool {
+  weights.sum() > 0 and every weight in weights { weight >= 0 }
+}
+
+// The shares before the bounds are applied.
+pub spec fn true_shares(amount: Int, weights: [Int]) -> [Int] {
+  claim result.size == weights.size
+  claim every at in 0..weights.size { result[at] == true_share(amount, weights, at) }
+
+  range_list(0, weights.size).map(at => true_share(amount, weights, at))
+}
+
+pub spec fn true_share(amount: Int, weights: [Int], at: Int) -> Int {
+  if not (0 <= at < weights.size) { return 0 }
+
+  twin = max(amount, -amount)
+  gets_a_unit = place_in_line(lost_fractions(twin, weights), at) < missing_units(twin, weights)
+  share = whole_units(twin, weights[at], weights.sum()) + Int(gets_a_unit)
+  if amount < 0 { -share } else { share }
+}
+
+// An exact part, rounded down.
+pub spec fn whole_units(amount: Int, weight: Int, total: Int) -> Int {
+  if total > 0 { (amount * weight).floor_div(total) } else { 0 }
+}
+
+// The fraction that rounding takes off an exact part, times the total.
+pub spec fn lost_fraction(amount: Int, weight: Int, total: Int) -> Int {
+  amount * weight - whole_units(amount, weight, total) * total
+}
+
+pub spec fn lost_fractions(amount: Int, weights: [Int]) -> [Int] {
+  weights.map(weight => lost_fraction(amount, weight, weights.sum()))
+}
+
+pub spec fn missing_units(amount: Int, weights: [Int]) -> Int {
+  amount - weights.sum(weight => whole_units(amount, weight, weights.sum()))
+}
+
+// How many shares come before this one in the line for the missing units: those that lost more, and
+// the earlier ones that lost as much.
+pub spec fn place_in_line(lost: [Int], at: Int) -> Int {
+  require 0 <= at < lost.size
+
+  lost.count(each => each > lost[at]) + lost[..at].count(each => each == lost[at])
+}
+
+// The weights of an equal split.
+pub spec fn ones(count: Int) -> [Int] { range_list(0, count).map(_ => 1) }
+
+pub spec fn Bounds.rejects_any(self, exact: [Int]) -> Bool {
+  any share in exact { @rejects(share) }
+}
+
+// Whether `shares` are the true shares `exact`, with the bounds applied once to each.
+pub spec fn Bounds.bounds_each(self, exact: [Int], shares: [Int]) -> Bool {
+  shares.size == exact.size and every at in 0..exact.size { shares[at] == @bound(exact[at]) }
+}
+
+// Whether this failure is for the first true share that the bounds reject.
+pub spec fn OutOfRange.reports_first(self, bounds: Bounds, exact: [Int]) -> Bool {
+  exact.find_where(share => bounds.rejects(share)) is some(at) and @reports(bounds, exact[at])
+}
+
+// Whether this failure holds the first negative weight, and its position.
+pub spec fn NegativeWeight.reports_first(self, weights: [Int]) -> Bool {
+  0 <= @position < weights.size
+    and @weight == weights[@position]
+    and @weight < 0
+    and every earlier in weights[..@position] { earlier >= 0 }
 }

@@ -55,6 +55,8 @@ pub fn call_each(
   divisor: Int,
   wide: i128,
   rounding: Round,
+  weights: [Int],
+  edit shares: [Int],
 ) {
   claim never allocates  // The package's own claims of this aren't checked in a user's program.
 
@@ -68,6 +70,8 @@ pub fn call_each(
   _ = bounds.mul(a, b) catch _ {}
   _ = bounds.div(a, divisor, rounding) catch _ {}
   _ = bounds.mul_div(a, b, divisor, rounding) catch _ {}
+  _ = bounds.split(a, weights, edit shares) catch _ {}
+  _ = bounds.split_equally(a, edit shares) catch _ {}
 }
 
 const volume = Bounds(0, 100, :clamp)

@@ -1,0 +1,165 @@
+// Why the true shares add up, and why a cutoff picks the same shares as sorting would.
+part of bounded
+
+// The lost fractions come to just the missing units, and each is less than one unit.
+proof fn few_units_are_missing(amount: Int, weights: [Int]) {
+  require can_split(weights)
+
+  spec lost = lost_fractions(amount, weights)
+
+  claim every each in lost { 0 <= each < weights.sum() }
+  claim lost.sum() == missing_units(amount, weights) * weights.sum()
+  claim 0 <= missing_units(amount, weights) <= lost.count(each => each > 0)
+
+  total = weights.sum()
+  parts_add_up(amount, weights, total)
+  sum_of_small_numbers(lost, total)
+}
+
+proof fn parts_add_up(amount: Int, weights: [Int], total: Int) {
+  claim weights.map(weight => lost_fraction(amount, weight, total)).sum()
+    == amount * weights.sum() - weights.sum(weight => whole_units(amount, weight, total)) * total
+}
+
+proof fn sum_of_small_numbers(numbers: [Int], limit: Int) {
+  require every number in numbers { 0 <= number < limit }
+  claim 0 <= numbers.sum() <= numbers.count(each => each > 0) * limit
+}
+
+// How many shares a cutoff admits.
+spec fn admitted(lost: [Int], cutoff: Int, ties_end: Int) -> Int {
+  require 0 <= ties_end <= lost.size
+
+  lost.count(each => each > cutoff) + lost[..ties_end].count(each => each == cutoff)
+}
+
+spec fn is_admitted(lost: [Int], cutoff: Int, ties_end: Int, at: Int) -> Bool {
+  require 0 <= at < lost.size
+
+  lost[at] > cutoff or (lost[at] == cutoff and at < ties_end)
+}
+
+// A cutoff that admits one share for each missing unit gives the true shares, and they add up.
+proof fn cutoff_gives_true_shares(amount: Int, weights: [Int], cutoff: Int, ties_end: Int) {
+  require can_split(weights), 0 <= ties_end <= weights.size
+
+  spec twin = max(amount, -amount)
+  spec lost = lost_fractions(twin, weights)
+  spec exact = true_shares(amount, weights)
+
+  require admitted(lost, cutoff, ties_end) == missing_units(twin, weights)
+
+  claim every at in 0..weights.size {
+    exact[at] == signed_like(
+      amount,
+      whole_units(twin, weights[at], weights.sum()) + Int(is_admitted(lost, cutoff, ties_end, at)),
+    )
+  }
+
+  claim exact.sum() == amount
+
+  prove every at in 0..lost.size {
+    is_admitted(lost, cutoff, ties_end, at)
+      == (place_in_line(lost, at) < missing_units(twin, weights))
+  } by {
+    cutoff_follows_the_line(lost, cutoff, ties_end, at)
+  }
+
+  wholes = weights.map(weight => whole_units(twin, weight, weights.sum()))
+  prove wholes.sum() == twin - missing_units(twin, weights)
+  first_shares_add_up(amount, exact, wholes, lost, cutoff, ties_end, weights.size)
+}
+
+// The shares that a cutoff admits are the first ones in line.
+proof fn cutoff_follows_the_line(lost: [Int], cutoff: Int, ties_end: Int, at: Int) {
+  require 0 <= ties_end <= lost.size, 0 <= at < lost.size
+  claim is_admitted(lost, cutoff, ties_end, at)
+    == (place_in_line(lost, at) < admitted(lost, cutoff, ties_end))
+
+  if lost[at] > cutoff {
+    larger_losses_come_first(lost, lost[at], cutoff)
+    ties_keep_their_order(lost, lost[at], at, lost.size)
+  } else if lost[at] < cutoff {
+    larger_losses_come_first(lost, cutoff, lost[at])
+    ties_keep_their_order(lost, cutoff, ties_end, lost.size)
+  } else {
+    ties_keep_their_order(lost, cutoff, min(at, ties_end), max(at, ties_end))
+  }
+}
+
+proof fn larger_losses_come_first(lost: [Int], larger: Int, smaller: Int) {
+  require larger > smaller
+  claim lost.count(each => each > larger) + lost.count(each => each == larger)
+    <= lost.count(each => each > smaller)
+}
+
+proof fn ties_keep_their_order(lost: [Int], tie: Int, earlier: Int, later: Int) {
+  require 0 <= earlier <= later <= lost.size
+  claim lost[..earlier].count(each => each == tie) + Int(earlier < later and lost[earlier] == tie)
+    <= lost[..later].count(each => each == tie)
+}
+
+proof fn first_shares_add_up(
+  amount: Int,
+  exact: [Int],
+  wholes: [Int],
+  lost: [Int],
+  cutoff: Int,
+  ties_end: Int,
+  count: Int,
+) {
+  require exact.size == lost.size,
+    wholes.size == lost.size,
+    0 <= count <= lost.size,
+    0 <= ties_end <= lost.size
+  require every at in 0..lost.size {
+    exact[at] == signed_like(amount, wholes[at] + Int(is_admitted(lost, cutoff, ties_end, at)))
+  }
+
+  decreases count
+  claim exact[..count].sum() == signed_like(
+    amount,
+    wholes[..count].sum()
+      + lost[..count].count(each => each > cutoff)
+      + lost[..min(count, ties_end)].count(each => each == cutoff),
+  )
+
+  if count > 0 {
+    first_shares_add_up(amount, exact, wholes, lost, cutoff, ties_end, count - 1)
+  }
+}
+
+// With equal weights every share loses the same fraction, which is then the cutoff.
+proof fn equal_weights_tie(amount: Int, count: Int, whole: Int, missing: Int) {
+  require 0 <= missing < count, max(amount, -amount) == signed_like(amount, whole) * count + missing
+
+  spec exact = true_shares(amount, ones(count))
+
+  claim every at in 0..count { exact[at] == whole + signed_like(amount, Int(at < missing)) }
+  claim exact.sum() == amount
+
+  twin = max(amount, -amount)
+  weights = ones(count)
+  lost = lost_fractions(twin, weights)
+  prove weights.sum() == count
+  prove whole_units(twin, 1, count) == signed_like(amount, whole)
+  prove lost_fraction(twin, 1, count) == missing
+  prove every each in lost { each == missing }
+  prove weights.sum(weight => whole_units(twin, weight, count))
+      == signed_like(amount, whole) * count by {
+    sum_bounds(
+      weights,
+      weight => whole_units(twin, weight, count),
+      signed_like(amount, whole),
+      signed_like(amount, whole),
+    )
+  }
+
+  prove missing_units(twin, weights) == missing
+  prove admitted(lost, missing, missing) == missing
+  cutoff_gives_true_shares(amount, weights, missing, missing)
+}
+
+spec fn signed_like(amount: Int, size: Int) -> Int {
+  if amount < 0 { -size } else { size }
+}
