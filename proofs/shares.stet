@@ -129,6 +129,26 @@ proof fn first_shares_add_up(
   }
 }
 
+// The units run out before they reach a share that lost nothing.
+internal proof fn whole_parts_get_no_unit(amount: Int, weights: [Int], at: Int) {
+  require can_split(weights), 0 <= at < weights.size
+
+  spec lost = lost_fractions(amount, weights)
+
+  claim if lost[at] == 0 { place_in_line(lost, at) >= missing_units(amount, weights) }
+
+  few_units_are_missing(amount, weights)
+}
+
+internal proof fn the_line_is_in_order(lost: [Int], first: Int, second: Int) {
+  require 0 <= first < lost.size, 0 <= second < lost.size
+  claim if lost[first] > lost[second] or (lost[first] == lost[second] and first < second) {
+    place_in_line(lost, first) < place_in_line(lost, second)
+  }
+
+  cutoff_follows_the_line(lost, lost[second], second, first)
+}
+
 // With equal weights every share loses the same fraction, which is then the cutoff.
 proof fn equal_weights_tie(amount: Int, count: Int, whole: Int, missing: Int) {
   require 0 <= missing < count, max(amount, -amount) == signed_like(amount, whole) * count + missing
