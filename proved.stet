@@ -117,8 +117,6 @@ pub proof fn units_go_to_the_largest_fractions(amount: Int, weights: [Int], up: 
 pub proof fn a_refund_mirrors_its_charge(amount: Int, weights: [Int], at: Int) {
   require can_split(weights), 0 <= at < weights.size
   claim true_share(-amount, weights, at) == -true_share(amount, weights, at)
-
-  a_true_share_is_near_its_exact_part(0, weights, at)
 }
 
 // A larger weight never has a true share that's nearer to zero.

@@ -136,6 +136,8 @@ fn Bounds.fill(
   var leftover = i128(amount)
   for at in 0..shares.size {
     invariant every done in 0..at { shares[done] == @bound(exact[done]) }
+
+    // The shares so far and the leftover always add up to the amount.
     invariant leftover == amount - shares[..at].sum()
 
     shares[at] = @convert(share_at(at))

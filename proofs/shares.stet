@@ -66,7 +66,6 @@ proof fn cutoff_gives_true_shares(amount: Int, weights: [Int], cutoff: Int, ties
   }
 
   wholes = weights.map(weight => whole_units(twin, weight, weights.sum()))
-  prove wholes.sum() == twin - missing_units(twin, weights)
   first_shares_add_up(amount, exact, wholes, lost, cutoff, ties_end, weights.size)
 }
 
@@ -78,12 +77,8 @@ proof fn cutoff_follows_the_line(lost: [Int], cutoff: Int, ties_end: Int, at: In
 
   if lost[at] > cutoff {
     larger_losses_come_first(lost, lost[at], cutoff)
-    ties_keep_their_order(lost, lost[at], at, lost.size)
   } else if lost[at] < cutoff {
     larger_losses_come_first(lost, cutoff, lost[at])
-    ties_keep_their_order(lost, cutoff, ties_end, lost.size)
-  } else {
-    ties_keep_their_order(lost, cutoff, min(at, ties_end), max(at, ties_end))
   }
 }
 
@@ -91,12 +86,6 @@ proof fn larger_losses_come_first(lost: [Int], larger: Int, smaller: Int) {
   require larger > smaller
   claim lost.count(each => each > larger) + lost.count(each => each == larger)
     <= lost.count(each => each > smaller)
-}
-
-proof fn ties_keep_their_order(lost: [Int], tie: Int, earlier: Int, later: Int) {
-  require 0 <= earlier <= later <= lost.size
-  claim lost[..earlier].count(each => each == tie) + Int(earlier < later and lost[earlier] == tie)
-    <= lost[..later].count(each => each == tie)
 }
 
 proof fn first_shares_add_up(
@@ -160,23 +149,12 @@ proof fn equal_weights_tie(amount: Int, count: Int, whole: Int, missing: Int) {
 
   twin = max(amount, -amount)
   weights = ones(count)
-  lost = lost_fractions(twin, weights)
   prove weights.sum() == count
   prove whole_units(twin, 1, count) == signed_like(amount, whole)
   prove lost_fraction(twin, 1, count) == missing
-  prove every each in lost { each == missing }
   prove weights.sum(weight => whole_units(twin, weight, count))
-      == signed_like(amount, whole) * count by {
-    sum_bounds(
-      weights,
-      weight => whole_units(twin, weight, count),
-      signed_like(amount, whole),
-      signed_like(amount, whole),
-    )
-  }
+    == signed_like(amount, whole) * count
 
-  prove missing_units(twin, weights) == missing
-  prove admitted(lost, missing, missing) == missing
   cutoff_gives_true_shares(amount, weights, missing, missing)
 }
 
