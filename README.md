@@ -37,6 +37,7 @@ Bounds can't be generated for your tests. There, use two Ints and a `Mode`, and 
 | `mul_div(a, b, divisor, rounding)` | a × b / divisor, from the whole 128-bit product, rounded once |
 | `convert(value)` | Any integer, even a u64 or an i128, brought into the range. To narrow a value, call this on the narrower bounds |
 | `has(value)` | Whether an integer is in the range |
+| `split(amount, weights, edit shares)`, `split_equally(amount, edit shares)` | Shares of an amount, and the leftover. See Splitting |
 
 | Mode | A result outside the range |
 |-|-|
@@ -45,10 +46,10 @@ Bounds can't be generated for your tests. There, use two Ints and a `Mode`, and 
 | `:wrap` | goes round as on a clock, where the number after `high` is `low` |
 
 A divisor of 0 fails with `DivisionByZero` in every mode. Nothing else makes a clamping or wrapping
-call fail.
+call fail, apart from a split's bad weights or room.
 
 ## Rounding
-Each division names one of the rules of Stet's own `Round`. There's no default.
+Each `div` or `mul_div` names one of the rules of Stet's own `Round`. There's no default.
 
 | Rule | Rounds | 5 / 2 | -5 / 2 | 7 / 2 |
 |-|-|-:|-:|-:|
@@ -61,9 +62,62 @@ Each division names one of the rules of Stet's own `Round`. There's no default.
 | `:half_even` | to the nearest, and ties to the even one | 2 | -2 | 4 |
 
 Each call rounds by itself, so the prorated shares of an amount needn't add up to that amount: three
-thirds of 100 cents come to 99. To split an amount exactly, prorate the running total of the parts,
-and take the differences. One, two and three thirds are 33, 67 and 100, so the shares are 33, 34
-and 33.
+thirds of 100 cents come to 99. For shares that do add up, split the amount.
+
+## Splitting
+`split` writes one share for each weight into room that you give it, and returns the leftover.
+`split_equally` fills the room as if every weight were 1.
+
+```stet
+import local/bounded { Bounds, NegativeWeight, OutOfRange }
+
+const cents = Bounds(Int.min_value(), Int.max_value(), :reject)
+
+test "a discount is spread over an invoice's lines" {
+  // The exact parts are 1.3, 4.2 and 4.5. Rounding them down leaves one cent, which goes to the
+  // share that lost the most.
+  var shares = [0, 0, 0]
+  expect cents.split(10, [13, 42, 45], edit shares) == 0
+  expect shares == [1, 4, 5]
+
+  expect cents.split_equally(-100, edit shares) == 0
+  expect shares == [-34, -33, -33]
+}
+
+test "a capped payout leaves something to carry forward" {
+  // The true shares are 8, 42 and 51.
+  var shares = [0, 0, 0]
+  expect Bounds(0, 40, :clamp).split(101, [1, 5, 6], edit shares) == 13
+  expect shares == [8, 40, 40]
+
+  // A failure changes nothing.
+  expect Bounds(0, 40, :reject).split(101, [1, 5, 6], edit shares)
+    fails OutOfRange { value: 42, .. }
+  expect cents.split(101, [1, -5, 6], edit shares) fails NegativeWeight { weight: -5, position: 1 }
+  expect shares == [8, 40, 40]
+}
+```
+
+The amount is any Int, and each weight is any Int from 0 up. Their total needn't fit in an Int.
+
+A share's exact part is the amount times its weight, over that total. Its *true share* starts as the
+exact part, rounded toward zero. The units still missing go one each to the shares that lost the
+largest fractions, and among equal fractions to the earlier. A negative amount gives the true shares
+of its positive twin, negated, so a refund undoes its charge line by line if the range has both.
+
+The bounds then apply once to each true share, even one of 0, and not to the amount or the weights.
+What they take from one share, or add to it, isn't passed to the others. The leftover is the amount
+minus the sum of the shares that you got. It's an exact i128, which isn't bounded and can be
+negative.
+
+A split reports the first of these failures that applies, and leaves the room as it was.
+
+| Failure | When |
+|-|-|
+| `SizeMismatch { room, weights }` | The room and the list of weights have different sizes, which it holds |
+| `NegativeWeight { weight, position }` | A weight is negative. It holds the first, and its position from 0 |
+| `DivisionByZero` | The weights total 0, or there are none, or an equal split has no room |
+| `OutOfRange` | The mode is `:reject`, and a true share is out of range. It holds the first |
 
 ## Saving
 Bounds can be written and read as JSON and as bytes, by themselves or in your own records and lists.
@@ -101,16 +155,20 @@ On one x86-64 machine, bench/main.stet measured 1 to 4 ns for a sum or a product
 for a call that divides. Wrapping a result divides unless the range's size is a power of two, and
 that's slower for a result that's wider than 64 bits: such a call took 65 to 110 ns.
 
+A split has nowhere to sort, so it goes over the weights up to once for each bit of their total, and
+a few times more. On another x86-64 machine, bench/million.stet measured 0.03 s for the weights from
+1 to a million, and up to 1.5 s for a million of the largest.
+
 ## What's proved
-These hold for every range, mode, rounding rule and operand. The claims are in bounded.stet and
-proved.stet.
-- Each calculation or conversion gives the true result, rounded if it's a quotient, with the bounds
-  applied once. It fails exactly when the divisor is 0, or the mode is `:reject` and that result is
-  out of range.
+These hold for every range, mode, rounding rule, operand and list of weights. The claims are in
+bounded.stet, splitting.stet and proved.stet.
+- Each conversion, and each calculation but a split, gives the true result, rounded if it's a
+  quotient, with the bounds applied once. It fails exactly when the divisor is 0, or the mode is
+  `:reject` and that result is out of range.
 - `OutOfRange` holds that result and the range's ends, whichever call fails with it.
 - `Bounds(low, high, mode)` gives just those bounds, and fails exactly when `low > high`.
   `EmptyRange` then holds both numbers.
-- No result is outside the range, and one that fits is the same in every mode.
+- No result or share is outside the range, and one that fits is the same in every mode.
 - Rejecting never changes a result, clamping gives the nearest number in the range, and wrapping
   takes off only whole turns.
 - Each rounding rule does what the table says.
@@ -118,6 +176,16 @@ proved.stet.
   at the end, whether or not its numbers are in the range.
 - Prorating by a fraction from 0 to 1, as `part` over a positive `whole`, succeeds and gives a share
   from 0 to the amount, if the range has both 0 and the amount.
+- Both kinds of split give the true shares, with the bounds applied once to each, whatever the room
+  held before.
+- The shares and the leftover add up to exactly the amount, and the leftover is 0 whenever every
+  true share is in the range.
+- A true share is less than one unit from its exact part, and is 0 for a weight of 0. A larger
+  weight never has one that's nearer to zero, and negating the amount negates each one. The shares
+  that are rounded away from zero are those with the largest fractions, and the earlier of equal
+  ones.
+- A split fails exactly when its table of failures says, with the first that applies and with what
+  that should hold. The room is then as it was.
 - No call overflows or panics, and every call ends. Part of that proof is in test/no_panics.sh,
   whose program makes every call with any numbers.
 - None of the calls under Calls allocates. The compiler checks that here and in that program, but
@@ -141,9 +209,10 @@ check `low <= high` on every read, and fail if it's false.
   each way of trying.
 - That reading refuses an empty range, a bad end, an unknown mode and a missing field.
 - The exact JSON and bytes, and that what 71adba2 wrote still reads as the same bounds.
-- That shares taken from running totals add up to the amount.
+- A split's speed. test/million.sh splits by five lists of a million weights, and allows 10 s for
+  each, so that a busy machine passes too.
 - This page's examples, and the numbers in its table of rounding rules. test/readme.sh runs them in
   a new program that adds the package.
 
-The tests also compare the arithmetic with a model in big integers. `stet test --scripts` runs them
-all. Nothing checks the times under Speed.
+The tests also compare the arithmetic and the splits with a model in big integers.
+`stet test --scripts` runs them all. Apart from that limit, nothing checks the times under Speed.

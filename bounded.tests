@@ -125,7 +125,7 @@ test "multiply-then-divide keeps the whole product" {
   expect percent.mul_div(1 << 62, 100, 1 << 62, :floor) == 100
 }
 
-// Splits an amount as README.md says to.
+// Splits an amount by prorating its running totals, as users did before there was `split`.
 fn shares_of(amount: Int, parts: [u32], rounding: Round) -> List<Int> {
   bounds = every_int(:reject)
   whole = parts.sum(part => Int(part))

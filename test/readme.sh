@@ -30,7 +30,7 @@ awk -F ' *[|] *' '
 
 for file in src/example_*.stet src/rounding.stet; do
   # A file with no tests would pass, so a change to the README's layout mustn't leave one empty.
-  if ! grep -q '^expect ' "$file"; then
+  if ! grep -q '^ *expect ' "$file"; then
     echo "README.md gave nothing to test for $file" >&2
     exit 1
   fi
