@@ -1,17 +1,20 @@
 # Notes
 
 ## Open questions about the spec
-None.
+- Should prorating to a step round to a whole number first? The three calls that it replaces do, so
+  they round twice. I took it that it shouldn't, by rule 3, and none of the ticket's cases tells the
+  two apart. So 149 / 10 to the nearest 10, with ties away from zero, gives 10, where the three
+  calls give 15 and then 20.
 
 ## Rules that must always hold
 1. I get what unlimited integers would give, with my bounds applied once, at the end.
 2. I never get a result or a share outside my range, and one that fits is the same in every mode.
    A split's leftover reports what the bounds changed, so it's exact and isn't bounded.
 3. A quotient is rounded once, before the bounds are applied: by the rule that I named, or in a
-   split by rule 13.
+   split by rule 13. With a step, it goes straight to a multiple, and not to a whole number first.
 4. Wrapping at each step of some additions, subtractions and multiplications gives me the same
    answer as wrapping once at the end.
-5. Dividing by zero is an error in every mode.
+5. Dividing by zero is an error in every mode, and a step of 0 is the same error.
 6. Nothing overflows, crashes or hangs, whatever my numbers are and however wide my range is. If I
    ask for an empty range, I get an error.
 7. When a result is rejected, I'm told the true result and the ends of my range.
@@ -33,6 +36,11 @@ None.
 16. After a split fails, my room holds just what it held before. What it held never affects the
     shares.
 17. A split of a million weights, of any size, takes a few seconds at most.
+18. When I prorate to a step, an answer that wasn't clamped or wrapped is a multiple of my step,
+    counted from 0 wherever my range starts. One that was needn't be.
+19. With a step of 1, I get just what multiply-then-divide gives me.
+20. A step's sign makes no difference. Each rounding rule chooses between neighboring multiples, and
+    ties to even picks the one that's an even number of steps from 0.
 
 ## Other rules that a user would notice
 - In JSON, an end such as `5.0` reads as 5. One with an exponent, such as `1e2`, is refused, and so
