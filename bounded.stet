@@ -33,7 +33,7 @@ pub data EmptyRange { low: Int, high: Int }
 // The true result was `value`, which bounds from `low` to `high` rejected.
 pub data OutOfRange { value: i128, low: Int, high: Int }
 
-// The divisor was 0. That's an error in every mode.
+// The divisor or the step was 0. That's an error in every mode.
 pub data DivisionByZero {}
 
 Bounds is Shown {
@@ -160,6 +160,23 @@ pub inline fn Bounds.mul_div(self, a: Int, b: Int, divisor: Int, rounding: Round
   @convert(divide(i128(a) * b, divisor, rounding))
 }
 
+// Returns a * b / divisor, rounded to a multiple of `step`, whose sign makes no difference. The
+// exact quotient is rounded once, straight to a multiple, before it's bounded. So an answer that
+// was clamped or wrapped needn't be a multiple.
+pub inline fn Bounds.mul_div_to_step(
+  self,
+  a: Int,
+  b: Int,
+  divisor: Int,
+  step: Int,
+  rounding: Round,
+) -> Int fails DivisionByZero | OutOfRange {
+  claim never allocates
+
+  if divisor == 0 or step == 0 { fail DivisionByZero {} }
+  @convert(divide_to_step(i128(a) * b, divisor, step, rounding))
+}
+
 // A product of two Ints.
 type Product = i128 where -(1 << 126) <= it <= 1 << 126
 
@@ -174,19 +191,47 @@ inline fn divide(dividend: Product, divisor: Int, rounding: Round) -> i128 {
   bottom = u64(i128(divisor).abs())
   whole = if u64.of(top) is some(narrow) { i128(narrow / bottom) } else { top / bottom }
   rest = u64(top - whole * bottom)
-  to_next = bottom - rest
-  goes_up = match rounding {
+  magnitude = whole + Int(goes_up(whole, rest > 0, rest, bottom - rest, is_negative, rounding))
+  if is_negative { -magnitude } else { magnitude }
+}
+
+// Counts whole steps by one division, since rounding to a whole number first would round twice, and
+// take 14.9 to 20 as the nearest ten. It's apart from `divide`, which is faster for having a
+// divisor that fits in 64 bits.
+inline fn divide_to_step(dividend: Product, divisor: Int, step: Int, rounding: Round) -> i128 {
+  require divisor != 0, step != 0
+
+  is_negative = (dividend < 0) != (divisor < 0)
+  stride = i128(step).abs()
+  top = dividend.abs()
+  bottom = i128(divisor).abs() * stride
+  whole = top / bottom
+  rest = top - whole * bottom
+  steps = whole + Int(goes_up(whole, rest > 0, rest, bottom - rest, is_negative, rounding))
+  magnitude = steps * stride
+  if is_negative { -magnitude } else { magnitude }
+}
+
+// Whether a quotient's magnitude is rounded up from `whole`. The division left `rest` over, and was
+// `to_next` short of one more. It's generic so that `divide` compares u64s, since i128s would make
+// that a fifth slower. A T can't be compared with 0, so the caller says whether there's any rest.
+inline fn goes_up<T: Ordered>(
+  whole: i128,
+  has_rest: Bool,
+  rest: T,
+  to_next: T,
+  is_negative: Bool,
+  rounding: Round,
+) -> Bool {
+  match rounding {
     :down => false
-    :up => rest > 0
-    :floor => (rest > 0) & is_negative
-    :ceiling => (rest > 0) & (not is_negative)
+    :up => has_rest
+    :floor => has_rest & is_negative
+    :ceiling => has_rest & (not is_negative)
     :half_down => rest > to_next
     :half_up => rest >= to_next
     :half_even => (rest > to_next) | ((rest == to_next) & (whole % 2 == 1))
   }
-
-  magnitude = whole + Int(goes_up)
-  if is_negative { -magnitude } else { magnitude }
 }
 
 inline fn Bounds.clamp(self, value: i128) -> Int {

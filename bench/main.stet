@@ -40,4 +40,14 @@ fn main() {
   report("mul_div, narrow product", small, (a, b) => clamped.mul_div(a, b, 100_000, :half_even))
   report("mul_div, wide product", large, (a, b) => checked.mul_div(a, b, 3 << 60, :half_even))
   report("mul_div, wide, then wrapped", large, (a, b) => prime.mul_div(a, b, 7, :half_even))
+  report(
+    "to a step, narrow product",
+    small,
+    (a, b) => checked.mul_div_to_step(a, b, 30, 5, :half_even),
+  )
+  report(
+    "to a step, wide product",
+    large,
+    (a, b) => checked.mul_div_to_step(a, b, 3 << 60, 50, :half_even),
+  )
 }

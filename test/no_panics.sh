@@ -53,6 +53,7 @@ pub fn call_each(
   a: Int,
   b: Int,
   divisor: Int,
+  step: Int,
   wide: i128,
   rounding: Round,
   weights: [Int],
@@ -70,6 +71,7 @@ pub fn call_each(
   _ = bounds.mul(a, b) catch _ {}
   _ = bounds.div(a, divisor, rounding) catch _ {}
   _ = bounds.mul_div(a, b, divisor, rounding) catch _ {}
+  _ = bounds.mul_div_to_step(a, b, divisor, step, rounding) catch _ {}
   _ = bounds.split(a, weights, edit shares) catch _ {}
   _ = bounds.split_equally(a, edit shares) catch _ {}
 }
