@@ -171,6 +171,14 @@ pub inline fn Bounds.mul_div_to_step(
   step: Int,
   rounding: Round,
 ) -> Int fails DivisionByZero | OutOfRange {
+  spec exact = multiple(a * b, divisor, step, rounding)
+
+  claim if divisor == 0 or step == 0 { fails DivisionByZero }
+  claim if divisor != 0 and step != 0 {
+    if @rejects(exact) { fails OutOfRange } else { succeeds and result == @bound(exact) }
+  }
+
+  claim if fails OutOfRange(e) { divisor != 0 and step != 0 and e.reports(self, exact) }
   claim never allocates
 
   if divisor == 0 or step == 0 { fail DivisionByZero {} }
@@ -200,6 +208,7 @@ inline fn divide(dividend: Product, divisor: Int, rounding: Round) -> i128 {
 // divisor that fits in 64 bits.
 inline fn divide_to_step(dividend: Product, divisor: Int, step: Int, rounding: Round) -> i128 {
   require divisor != 0, step != 0
+  claim result == multiple(dividend, divisor, step, rounding)
 
   is_negative = (dividend < 0) != (divisor < 0)
   stride = i128(step).abs()
@@ -316,4 +325,12 @@ pub spec fn quotient(dividend: Int, divisor: Int, rounding: Round) -> Int {
     :half_up => if is_tie { away_from_zero } else { nearest }
     :half_even => if is_tie and below % 2 == 0 { below } else { nearest }
   }
+}
+
+// The fraction dividend / divisor, rounded to a multiple of the step.
+pub spec fn multiple(dividend: Int, divisor: Int, step: Int, rounding: Round) -> Int {
+  require divisor != 0, step != 0
+
+  stride = max(step, -step)
+  quotient(dividend, divisor * stride, rounding) * stride
 }
