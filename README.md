@@ -35,6 +35,7 @@ Bounds can't be generated for your tests. There, use two Ints and a `Mode`, and 
 | `add(a, b)`, `sub(a, b)`, `neg(a)`, `mul(a, b)` | a + b, a - b, -a and a × b |
 | `div(a, divisor, rounding)` | a / divisor |
 | `mul_div(a, b, divisor, rounding)` | a × b / divisor, from the whole 128-bit product, rounded once |
+| `mul_div_to_step(a, b, divisor, step, rounding)` | The same fraction, rounded once to a multiple of the step. See Rounding to a step |
 | `convert(value)` | Any integer, even a u64 or an i128, brought into the range. To narrow a value, call this on the narrower bounds |
 | `has(value)` | Whether an integer is in the range |
 | `split(amount, weights, edit shares)`, `split_equally(amount, edit shares)` | Shares of an amount, and the leftover. See Splitting |
@@ -45,11 +46,12 @@ Bounds can't be generated for your tests. There, use two Ints and a `Mode`, and 
 | `:clamp` | becomes the nearer end. So the order of several calls can matter |
 | `:wrap` | goes round as on a clock, where the number after `high` is `low` |
 
-A divisor of 0 fails with `DivisionByZero` in every mode. Nothing else makes a clamping or wrapping
-call fail, apart from a split's bad weights or room.
+A divisor or a step of 0 fails with `DivisionByZero` in every mode. Nothing else makes a clamping or
+wrapping call fail, apart from a split's bad weights or room.
 
 ## Rounding
-Each `div` or `mul_div` names one of the rules of Stet's own `Round`. There's no default.
+Each `div`, `mul_div` or `mul_div_to_step` names one of the rules of Stet's own `Round`. There's no
+default.
 
 | Rule | Rounds | 5 / 2 | -5 / 2 | 7 / 2 |
 |-|-|-:|-:|-:|
@@ -63,6 +65,39 @@ Each `div` or `mul_div` names one of the rules of Stet's own `Round`. There's no
 
 Each call rounds by itself, so the prorated shares of an amount needn't add up to that amount: three
 thirds of 100 cents come to 99. For shares that do add up, split the amount.
+
+## Rounding to a step
+`mul_div_to_step` prorates an amount to a multiple of a step, such as 5 cents or 15 minutes. To
+round a plain amount, multiply and divide by 1.
+
+```stet
+import local/bounded { Bounds }
+
+const cents = Bounds(Int.min_value(), Int.max_value(), :reject)
+
+// Cash is paid to the nearest 5 cents.
+expect cents.mul_div_to_step(1002, 1, 1, 5, :half_up) == 1000
+expect cents.mul_div_to_step(1003, 1, 1, 5, :half_up) == 1005
+
+// Ten days of a 30-day plan at 19.99 come to 666.33 cents, or 665 in cash.
+expect cents.mul_div_to_step(1999, 10, 30, 5, :half_up) == 665
+
+// 14.9 is nearer to 10 than to 20.
+expect cents.mul_div_to_step(149, 1, 10, 10, :half_up) == 10
+
+// The nearest multiple is 100, which is then clamped.
+expect Bounds(3, 99, :clamp).mul_div_to_step(98, 1, 1, 5, :half_up) == 99
+```
+
+The step is any Int but 0, and its sign makes no difference. Multiples are counted from 0, wherever
+the range starts. Each rule chooses between neighboring multiples as it does between whole numbers,
+and `:half_even` gives a tie to the one that's an even number of steps from 0.
+
+The exact fraction is rounded once. So an answer can differ from what you'd get by `mul_div`, `div`
+and `mul`, which round twice: by `:half_up`, they take 14.9 to 15, and then to 20.
+
+The multiple is then bounded as any result is. Once it's clamped or wrapped it needn't be a multiple
+any more, so choose your ends to suit your step.
 
 ## Splitting
 `split` writes one share for each weight into room that you give it, and returns the leftover.
@@ -153,25 +188,29 @@ may turning a failure or bounds into text.
 
 On one x86-64 machine, bench/main.stet measured 1 to 4 ns for a sum or a product, and 10 to 25 ns
 for a call that divides. Wrapping a result divides unless the range's size is a power of two, and
-that's slower for a result that's wider than 64 bits: such a call took 65 to 110 ns.
+that's slower for a result that's wider than 64 bits: such a call took 65 to 110 ns. On another
+machine, `mul_div_to_step` took up to about twice as long as `mul_div`.
 
 A split has nowhere to sort, so it goes over the weights up to once for each bit of their total, and
 a few times more. On another x86-64 machine, bench/million.stet measured 0.03 s for the weights from
 1 to a million, and up to 1.5 s for a million of the largest.
 
 ## What's proved
-These hold for every range, mode, rounding rule, operand and list of weights. The claims are in
-bounded.stet, splitting.stet and proved.stet.
+These hold for every range, mode, rounding rule, operand, step and list of weights. The claims are
+in bounded.stet, splitting.stet and proved.stet.
 - Each conversion, and each calculation but a split, gives the true result, rounded if it's a
-  quotient, with the bounds applied once. It fails exactly when the divisor is 0, or the mode is
-  `:reject` and that result is out of range.
+  quotient, with the bounds applied once. It fails exactly when the divisor or the step is 0, or the
+  mode is `:reject` and that result is out of range.
 - `OutOfRange` holds that result and the range's ends, whichever call fails with it.
 - `Bounds(low, high, mode)` gives just those bounds, and fails exactly when `low > high`.
   `EmptyRange` then holds both numbers.
 - No result or share is outside the range, and one that fits is the same in every mode.
 - Rejecting never changes a result, clamping gives the nearest number in the range, and wrapping
   takes off only whole turns.
-- Each rounding rule does what the table says.
+- Each rounding rule does what the table says. With a step, it does so between the multiples on
+  either side of the exact fraction, and the step's sign makes no difference.
+- An answer of `mul_div_to_step` that wasn't clamped or wrapped is a multiple of the step. With a
+  step of 1, it gives the same answer or failure as `mul_div`.
 - Wrapping each step of any formula of `add`, `sub`, `neg`, `mul` and `convert` equals wrapping once
   at the end, whether or not its numbers are in the range.
 - Prorating by a fraction from 0 to 1, as `part` over a positive `whole`, succeeds and gives a share
