@@ -197,43 +197,51 @@ a few times more. On another x86-64 machine, bench/million.stet measured 0.03 s 
 
 ## What's proved
 These hold for every range, mode, rounding rule, operand, step and list of weights. The claims are
-in bounded.stet, splitting.stet and proved.stet.
+in bounded.stet, splitting.stet, proved.stet and test/no_panics.sh.
+
+**Bounds and arithmetic**
+- `Bounds(low, high, mode)` gives just those bounds, and fails exactly when `low > high`.
+  `EmptyRange` then holds both numbers.
 - Each conversion, and each calculation but a split, gives the true result, rounded if it's a
   quotient, with the bounds applied once. It fails exactly when the divisor or the step is 0, or the
   mode is `:reject` and that result is out of range.
-- `OutOfRange` holds that result and the range's ends, whichever call fails with it.
-- `Bounds(low, high, mode)` gives just those bounds, and fails exactly when `low > high`.
-  `EmptyRange` then holds both numbers.
+- `OutOfRange` holds the true result and the range's ends, whichever call fails with it.
 - No result or share is outside the range, and one that fits is the same in every mode.
 - Rejecting never changes a result, clamping gives the nearest number in the range, and wrapping
   takes off only whole turns.
+- In any formula of `add`, `sub`, `neg`, `mul` and `convert`, wrapping at each call equals wrapping
+  once at the end, whether or not its numbers are in the range.
+
+**Rounding**
 - Each rounding rule does what the table says. With a step, it does so between the multiples on
   either side of the exact fraction, and the step's sign makes no difference.
 - An answer of `mul_div_to_step` that wasn't clamped or wrapped is a multiple of the step. With a
   step of 1, it gives the same answer or failure as `mul_div`.
-- Wrapping each step of any formula of `add`, `sub`, `neg`, `mul` and `convert` equals wrapping once
-  at the end, whether or not its numbers are in the range.
-- Prorating by a fraction from 0 to 1, as `part` over a positive `whole`, succeeds and gives a share
-  from 0 to the amount, if the range has both 0 and the amount.
+- `mul_div(amount, part, whole, rounding)` succeeds and gives a number from 0 to the amount, if
+  `whole` is positive, `part` is from 0 to `whole`, and the range has both 0 and the amount. That
+  isn't true of `mul_div_to_step`, which can round past the amount, as from 1003 to 1005.
+
+**Splitting**
 - Both kinds of split give the true shares, with the bounds applied once to each, whatever the room
   held before.
 - The shares and the leftover add up to exactly the amount, and the leftover is 0 whenever every
   true share is in the range.
 - A true share is less than one unit from its exact part, and is 0 for a weight of 0. A larger
-  weight never has one that's nearer to zero, and negating the amount negates each one. The shares
-  that are rounded away from zero are those with the largest fractions, and the earlier of equal
-  ones.
-- A split fails exactly when its table of failures says, with the first that applies and with what
-  that should hold. The room is then as it was.
-- No call overflows or panics, and every call ends. Part of that proof is in test/no_panics.sh,
-  whose program makes every call with any numbers.
-- None of the calls under Calls allocates. The compiler checks that here and in that program, but
-  not in a JavaScript build. To have it checked in yours, write `claim never allocates` in the
-  function that makes the calls.
-- Bounds that you save read back with the same ends and mode, from JSON and from bytes. That's
-  proved for bounds by themselves and in a list, and in test/no_panics.sh for the Account above.
-- Reading any of those three never panics, whatever is in the data. That proof is in
-  test/no_panics.sh too.
+  weight never gets a true share that's nearer to zero. Negating the amount negates each true share.
+- The missing units go to the shares that lost the largest fractions, and among equal fractions to
+  the earlier.
+- A split fails exactly when its table of failures says. It reports the first that applies, with the
+  details that the table gives, and leaves the room as it was.
+
+**Saving**, for bounds by themselves, a list of bounds and the Account above
+- What you save reads back with the same ends and mode, from JSON and from bytes.
+- `json.decode` and `bytes.try_decode` never panic, whatever is in the data.
+
+**Every call under Calls**
+- It ends, and never overflows or panics.
+- It doesn't allocate. The compiler checks that here and in the program in test/no_panics.sh, but
+  not in a JavaScript build. To have it checked in your program, write `claim never allocates` in
+  the function that makes the calls.
 
 The proofs assume the claims of Stet's standard library, and stop where a call returns. Arithmetic
 that you write in an argument, such as the product in `add(a * b, c)`, is Stet's own, and panics if
