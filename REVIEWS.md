@@ -30,3 +30,60 @@ None of these is a bug, but each could surprise a user.
    back as 9223372036854776000, which is refused.
 5. **Arithmetic in an argument can panic,** as README.md warns. `add(a * a, 1)` does for a = 2^32,
    even with clamping bounds.
+
+## 2027-01-06, at 80e7601: one bug, of speed
+
+### The bug: as JavaScript, a split of a million large weights takes up to a minute
+**Input.** `Bounds(Int.min_value(), Int.max_value(), :reject).split(amount, weights, edit shares)`,
+with a million equal weights, in a program that's run by `stet run --release --js`.
+
+**The right answer** comes in "a few seconds at most", for weights "of any size", by rule 17 in
+NOTES.md and the ticket in 470bf67. Neither leaves out JavaScript. README.md mentions that build,
+but only to say that allocation isn't checked there.
+
+**What it did.** The shares add up, but they take this long:
+
+| Amount | Each weight | JavaScript | Wasm | Native |
+|-|-|-:|-:|-:|
+| 10^12 + 1 | 10^9 | 20 s, and 29 s in a second run | 1.2 s | 0.3 s |
+| 100 | 2^63 - 1 | 15 s | 4.6 s | 1.3 s |
+| -2^63 | 2^63 - 1 | 38 s | 4.3 s | 1.3 s |
+| 2^63 - 1 | 2^63 - 1 | 65 s | not timed | not timed |
+
+A model that sorts, and so allocates, gives the same shares for the first and last rows in 1.0 s and
+1.4 s as JavaScript. Small weights are fine: a million of up to about 10^6 took 1.2 s.
+
+The quickest way to see it is `stet run --js bench/million.stet`, which stops with "a split was too
+slow". test/million.sh only runs the native build.
+
+### What else I tried
+I found no wrong sum, quotient or share, and no panic in the package.
+- 400 callers with constant bounds and rules, often with a constant divisor or step, and operands
+  from i8 to Int, which the compiler can specialize. Their 12,000 answers agree with Python's
+  fractions in development, plain, release, JavaScript and Wasm builds.
+- 31 JSON texts, most of them odd, through `decode`, `try_decode`, `decode_strict` and a parsed
+  node, and as an optional field, one with a default, a flattened one and a tagged case. Bad bounds
+  always fail the read, and never become none or the default.
+- Bounds in a Map, a tuple, a list of optionals, a stream of bytes and a list of five million. All
+  read back.
+- Weights and room that are two halves of one list, in 61,440 splits, which all match separate
+  lists. The compiler refuses parts that may overlap.
+- Five more ways to cross the ends, such as `swap` and an editing pattern. None compiles.
+- bench/main.stet before and after the last ticket. The older calls kept their speed.
+- `stet release` of the package, which passes.
+
+### For the owner to decide
+The five above still stand. None of these is a bug either.
+
+6. **Bytes that were changed can read as other bounds, with no error.** They have no checksum, so 29
+   of the 120 ways to flip one bit of `Bounds(0, 100_000, :reject)` do. Nor do they hold types: a
+   record with the Decimal ends 0.25 and 5.50 reads as the range 25 to 550. And a name is a 16-bit
+   hash, so the unknown mode `mode7631` reads as `reject`, though README.md says that one fails.
+7. **The readers differ on what they accept.** A record with an extra field is refused as bytes,
+   though JSON skips the field. `json.decode_strict` refuses an end of `5.0`, which NOTES.md says
+   reads as 5. Neither page gives these two cases.
+8. **A larger amount can give someone a smaller share.** By the weights 6, 6 and 2, 10 gives 4, 4
+   and 2, but 11 gives 5, 5 and 1. And partial refunds don't undo a charge line by line: 100 in
+   three is 34, 33 and 33, but two refunds of 50 return 34, 34 and 32. Both follow from rule 13.
+9. **Passing one list as both the weights and the room allocates,** since Stet copies it for the
+   caller. `stet check` doesn't warn of that, though a caller's `claim never allocates` catches it.
