@@ -1,8 +1,9 @@
 #!/bin/sh
-# Runs bench/million.stet as an optimized build, since it has a time limit for each split.
+# Runs bench/million.stet, or the program that it's given, in each kind of release build. They take
+# turns, since there's a time limit for each split.
 set -eu
 
-folder=$(mktemp -d)
-trap 'rm -rf "$folder"' EXIT
-stet build bench/million.stet -o "$folder/million"
-"$folder/million"
+for build in '' --wasm --js; do
+  echo "Release build: ${build:-native}"
+  stet run --release $build "${1:-bench/million.stet}"
+done
