@@ -4,6 +4,7 @@
 pub module
 
 import bytes { Bytes }
+import cost
 import json { Json }
 
 must not panic

@@ -49,6 +49,9 @@ pub fn Bounds.split(self, amount: Int, weights: [Int], edit shares: [Int]) -> i1
   claim if succeeds and every share in exact { @low <= share <= @high } { result == 0 }
   claim never allocates
 
+  // A pass over a million weights can take half a second in JavaScript, so there have to be few.
+  claim if weights.size <= 1_000_000 { cost.steps() <= 13 * weights.size + 60_000 }
+
   if shares.size != weights.size {
     fail SizeMismatch { room: shares.size, weights: weights.size }
   }
