@@ -35,7 +35,8 @@
     weight, weights that total 0 (or none), and the first true share that's rejected.
 16. After a split fails, my room holds just what it held before. What it held never affects the
     shares.
-17. A split of a million weights, of any size, takes a few seconds at most.
+17. A split of a million weights, of any size, takes a few seconds at most, and under 10, in
+    native, Wasm and JavaScript release builds, whether or not the weights are equal.
 18. When I prorate to a step, an answer that wasn't clamped or wrapped is a multiple of my step,
     counted from 0 wherever my range starts. One that was needn't be.
 19. With a step of 1, I get just what multiply-then-divide gives me.

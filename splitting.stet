@@ -63,6 +63,8 @@ pub fn Bounds.split(self, amount: Int, weights: [Int], edit shares: [Int]) -> i1
   total = weights.sum(weight => i128(weight))
   if total == 0 { fail DivisionByZero {} }
 
+  prove every weight in weights { 0 <= weight <= Int.max_value() }
+  prove total <= weights.size * Int.max_value()
   rate = Rate { amount: u64(i128(amount).abs()), total }
   cutoff = find_cutoff(rate, weights)
   proof cutoff_gives_true_shares(amount, weights, cutoff.lost, cutoff.ties_end)
@@ -162,8 +164,16 @@ fn Rate.part(self, weight: Int) -> Part {
   claim result.whole == whole_units(@amount, weight, @total)
   claim result.lost == lost_fraction(@amount, weight, @total)
 
-  product = i128(@amount) * weight
+  product = i128(@amount) * u64(weight)
   Part { whole: product / @total, lost: product % @total }
+}
+
+// The same as a part's `lost`. The search asks for nothing else, and this saves it a division.
+fn Rate.lost(self, weight: Int) -> i128 {
+  require weight >= 0
+  claim result == lost_fraction(@amount, weight, @total)
+
+  i128(@amount) * u64(weight) % @total
 }
 
 // The missing units are what the lost fractions add up to. Their numerators' sum may not fit even
@@ -174,12 +184,13 @@ fn count_missing(rate: Rate, weights: [Int]) -> Int {
   spec lost = lost_fractions(rate.amount, weights)
 
   claim result == missing_units(rate.amount, weights)
+  claim cost.steps() <= weights.size
 
   var units = 0, fraction = i128(0)
   for at, weight in weights {
     invariant 0 <= fraction < rate.total and units * rate.total + fraction == lost[..at].sum()
 
-    fraction += rate.part(weight).lost
+    fraction += rate.lost(weight)
     if fraction >= rate.total { (units, fraction) = (units + 1, fraction - rate.total) }
   }
 
@@ -196,8 +207,8 @@ fn Cutoff.admits(self, lost: i128, at: Int) -> Bool {
 }
 
 // There's nowhere to sort the fractions, since a split can't allocate, and can't write in the
-// caller's room until it knows that it will succeed. So this bisects their range, and works them
-// out again in each pass. That takes at most one pass for each bit of the total.
+// caller's room until it knows that it will succeed. So this narrows their range, and works them
+// out again in each pass.
 fn find_cutoff(rate: Rate, weights: [Int]) -> Cutoff {
   require every weight in weights { weight >= 0 }
   proved require rate.total == weights.sum()
@@ -205,35 +216,135 @@ fn find_cutoff(rate: Rate, weights: [Int]) -> Cutoff {
 
   claim 0 <= result.ties_end <= weights.size
   claim admitted(lost, result.lost, result.ties_end) == missing_units(rate.amount, weights)
+  claim if rate.total <= 1 << 84 { cost.steps() <= 9 * weights.size + 60_000 }
 
   proof few_units_are_missing(rate.amount, weights)
   missing = count_missing(rate, weights)
   prove lost.count(each => each > rate.total - 1) == 0
   prove missing <= lost.count(each => each >= 0)
-  var low = i128(0), high = rate.total - 1, above_high = 0
-  while low < high and above_high < missing {
-    invariant 0 <= low <= high < rate.total
-    invariant above_high == lost.count(each => each > high)
-    invariant above_high <= missing <= lost.count(each => each >= low)
-    decreases high - low
 
-    middle = low + (high - low) / 2
-    above = weights.count(weight => rate.part(weight).lost > middle)
-    prove above == lost.count(each => each > middle)
-    prove above == lost.count(each => each >= middle + 1)
-    if above > missing { low = middle + 1 } else { (high, above_high) = (middle, above) }
+  spec ways = if weights.size < long_list_size { 2 } else { bucket_count }
+  spec pass_steps = weights.size + 2 * ways + 1
+  spec var passes = 0
+  var search = Search { low: 0, high: rate.total - 1, above_high: 0 }
+  while search.low < search.high and search.above_high < missing {
+    invariant search.has_cutoff(lost, missing)
+    invariant passes + passes_needed(search.high - search.low, ways)
+      <= passes_needed(rate.total - 1, ways)
+    invariant cost.steps() <= weights.size + passes * pass_steps
+    decreases search.high - search.low
+
+    spec span = search.high - search.low
+    search = if weights.size < long_list_size {
+      search.halve(rate, weights, missing)
+    } else {
+      search.narrow_to_bucket(rate, weights, missing)
+    }
+
+    spec passes += 1
+    proof narrower_needs_no_more_passes(search.high - search.low, span / ways, ways)
   }
 
-  prove missing <= above_high + lost.count(each => each == high)
-  var given = above_high
+  proof narrower_needs_no_more_passes(rate.total - 1, (1 << 84) - 1, ways)
+  prove passes_needed((1 << 84) - 1, 2) == 84 and passes_needed((1 << 84) - 1, bucket_count) == 7
+  prove if rate.total <= 1 << 84 { passes * pass_steps <= 7 * weights.size + 60_000 }
+
+  high = search.high
+  prove missing <= search.above_high + lost.count(each => each == high)
+  var given = search.above_high
   for at, weight in weights {
-    invariant given == above_high + lost[..at].count(each => each == high) and given <= missing
+    invariant given == search.above_high + lost[..at].count(each => each == high)
+    invariant given <= missing
 
     if given == missing { return Cutoff { lost: high, ties_end: at } }
-    if rate.part(weight).lost == high { given += 1 }
+    if rate.lost(weight) == high { given += 1 }
   }
 
   Cutoff { lost: high, ties_end: weights.size }
+}
+
+// A million weights total less than 2^84, so this many buckets find their cutoff in seven passes.
+// Halving can take 83, which is a minute in JavaScript, where wide numbers are BigInts.
+const bucket_count = 4096
+
+// On a shorter list, clearing and reading the buckets can cost more than the passes that they save.
+const long_list_size = 512
+
+// The cutoff's fraction is from `low` to `high`, and `above_high` shares lost more than that.
+type Search { low: i128, high: i128, above_high: Int } where 0 <= low <= high < 1 << 126
+
+spec fn Search.has_cutoff(self, lost: [Int], missing: Int) -> Bool {
+  @above_high == lost.count(each => each > @high)
+    and @above_high <= missing <= lost.count(each => each >= @low)
+}
+
+// Keeps the half of the range that has the cutoff.
+inline fn Search.halve(self, rate: Rate, weights: [Int], missing: Int) -> Search {
+  require @low < @high
+  proved require every weight in weights { weight >= 0 }
+  proved require rate.total == weights.sum()
+  spec lost = lost_fractions(rate.amount, weights)
+
+  proved require @has_cutoff(lost, missing)
+  claim result.has_cutoff(lost, missing)
+  claim result.high - result.low <= (@high - @low) / 2
+  claim cost.steps() <= weights.size
+
+  middle = @low + (@high - @low) / 2
+  above = weights.count(weight => rate.lost(weight) > middle)
+  prove above == lost.count(each => each > middle)
+  prove above == lost.count(each => each >= middle + 1)
+  if above > missing { return Search { ..self, low: middle + 1 } }
+  Search { low: @low, high: middle, above_high: above }
+}
+
+// Cuts the range into buckets, counts the fractions in each, and keeps the one that has the cutoff.
+// That's trimmed to the least and the greatest fraction, so the search ends once they all tie.
+fn Search.narrow_to_bucket(self, rate: Rate, weights: [Int], missing: Int) -> Search {
+  proved require every weight in weights { weight >= 0 }
+  proved require rate.total == weights.sum()
+  spec lost = lost_fractions(rate.amount, weights)
+
+  proved require @has_cutoff(lost, missing) and @above_high < missing
+  claim result.has_cutoff(lost, missing)
+  claim result.high - result.low <= (@high - @low) / bucket_count
+  claim cost.steps() <= weights.size + 2 * bucket_count
+
+  // The first bucket has the largest fractions, which are first in line.
+  width = (@high - @low) / bucket_count + 1
+  var counts = [0; bucket_count], least = @high, greatest = @low
+  for at, weight in weights {
+    invariant every bucket in 0..bucket_count {
+      counts[bucket] == lost[..at].count(each => @is_in_bucket(each, width, bucket))
+    }
+
+    invariant @low <= least <= @high and @low <= greatest <= @high
+    invariant every each in lost[..at] {
+      if @low <= each <= @high { least <= each <= greatest }
+    }
+
+    fraction = rate.lost(weight)
+    if @low <= fraction <= @high {
+      counts[Int((@high - fraction) / width)] += 1
+      least = min(least, fraction)
+      greatest = max(greatest, fraction)
+    }
+  }
+
+  var bucket = 0, above = @above_high
+  while above + counts[bucket] < missing {
+    invariant 0 <= bucket < bucket_count and @high - bucket * width >= @low
+    invariant above == lost.count(each => each > @high - bucket * width) and above < missing
+    decreases bucket_count - bucket
+
+    proof a_bucket_is_next_in_line(self, lost, width, bucket)
+    above += counts[bucket]
+    bucket += 1
+  }
+
+  proof a_bucket_is_next_in_line(self, lost, width, bucket)
+  top = @high - bucket * width
+  Search { low: max(top - width + 1, least), high: min(top, greatest), above_high: above }
 }
 
 // The claims above are written in terms of these definitions, which are never compiled.

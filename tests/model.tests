@@ -1,6 +1,7 @@
 // Compares the package with a slow model that does what SPEC.md says, in unlimited integers.
 import big { Integer }
 import bounded { Bounds, DivisionByZero, Mode, NegativeWeight, OutOfRange, SizeMismatch }
+import random
 
 // How a call ended. A rejection has the true result, and the ends of the range.
 type Outcome = number(Integer) | rejected(Integer, Int, Int) | division_by_zero
@@ -337,4 +338,23 @@ test "a split matches the model on all small and all extreme cases" {
 test "a split matches the model on near ties" (amount: Int, top: Weight, gaps: List<u8>) {
   weights = gaps.map(gap => max(top - gap % 4, 0))
   check_split(widest, amount, weights, weights)
+}
+
+// A long list's cutoff is searched for in another way. The sizes here are on both sides of 512,
+// where that starts. A narrow spread gives ties, and the strays lie at every distance from them.
+test "a split by a long list matches the model" (amount: Int, top: Weight, seed: u32) {
+  var rng = random.new(seed)
+  spread = 1 << rng.below(63)
+  var weights = List.filled_by(508 + rng.below(32), _ => max(top - rng.below(spread), 0))
+  for bit in 0..rng.below(64) { weights[rng.below(weights.size)] = max(top - (1 << bit), 0) }
+  check_split(widest, amount, weights, weights)
+}
+
+// With totals near the number of buckets or twice that, the cutoff falls on their edges.
+test "a split by a long list of small weights matches the model" {
+  var weights = List.filled_by(512, at => at % 16)
+  weights[0] = each(4095, 4096, 4097, 8192, 8193) - weights.sum()
+  for amount in [0, 1, 2, 3, 273, 2048, 4095, 4096, 4097, 8191, least, most] {
+    check_split(widest, amount, weights, weights)
+  }
 }
