@@ -178,9 +178,19 @@ The JSON has `low`, `high` and `mode`, which are written in that order and read 
 reader, such as JavaScript's `JSON.parse`, may round one that's beyond 2^53. The bytes are a record
 of the same three fields, in Stet's binary format. Both forms are the ones that 71adba2 wrote.
 
-Reading fails if `low` is above `high`, an end isn't a whole number that fits in an Int, the mode is
-unknown, or any of the three is missing. Nothing is swapped, clamped or given a default.
-`json.decode` then fails with a `json.Error`, and either format's `try_decode` returns none.
+Reading fails if:
+- `low` is above `high`.
+- An end isn't a whole number that fits in an Int.
+- Any of the three fields is missing.
+- The mode is unknown, though bytes can miss that, as below.
+
+`json.decode` then fails with a `json.Error`, and either format's `try_decode` returns none. Nothing
+is swapped, clamped or given a default.
+
+What you read is never an empty range, but **damaged bytes, or another type's, may read as other
+bounds,** with no error. Bytes have no checksum, and hold only a short hash of each name. So one
+flipped bit can move an end, and an unknown mode can pass for a known one, as `mode7631` does for
+`reject`.
 
 ## Speed
 None of the calls under Calls allocates, even when it fails. Saving or reading bounds may, and so

@@ -145,7 +145,7 @@ data NoMode is Bytes { low: Int, high: Int }
 data UnsignedEnd is Bytes { low: Int, high: u64, mode: Mode }
 data FloatEnd is Bytes { low: Int, high: F64, mode: Mode }
 data OtherMode is Bytes { low: Int, high: Int, mode: OtherModes }
-type OtherModes = clamp | saturate
+type OtherModes = clamp | saturate | mode7631
 
 fn read_as_bounds<T: Bytes<bytes.Anywhere>>(record: T) -> Bounds? {
   bytes.try_decode<Bounds>(bytes.encode(record))
@@ -167,6 +167,16 @@ test "bytes with an end that isn't an Int are refused" {
 test "bytes with an unknown mode are refused" {
   expect read_as_bounds(OtherMode { low: 0, high: 5, mode: :clamp }) == Bounds(0, 5, :clamp)
   expect read_as_bounds(OtherMode { low: 0, high: 5, mode: :saturate }) is none
+}
+
+// Bytes hold only a short hash of a name, and this one's is the same as that of `reject`.
+test "another type's bytes may read as bounds" {
+  expect read_as_bounds(OtherMode { low: 0, high: 5, mode: :mode7631 }) == Bounds(0, 5, :reject)
+}
+
+test "bytes with one bit flipped may read as other bounds" {
+  expect bytes.try_decode<Account>(from_hex(old_account.replace("0005", "0007")))?.limit
+    == Bounds(0, 7, :reject)
 }
 
 test "damaged bytes give an error or a range that isn't empty" {
