@@ -44,7 +44,7 @@
     ties to even picks the one that's an even number of steps from 0.
 
 ## Other rules that a user would notice
-- In JSON, an end such as `5.0` reads as 5. One with an exponent, such as `1e2`, is refused, and so
-  is a long one with a point, which a float may have rounded.
-- In JSON, a member other than `low`, `high` and `mode` is skipped, except by `json.decode_strict`.
-  One of those three that appears twice is refused.
+- In JSON, only an end with no point or exponent is safe with every reader. `5.0` reads as 5, but
+  the strict reader refuses it. Every reader refuses `5.00`, an exponent such as `1e2`, and a long
+  number with a point, which a float may have rounded.
+- In JSON, a `low`, `high` or `mode` that appears twice is refused.

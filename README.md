@@ -183,9 +183,13 @@ Reading fails if:
 - An end isn't a whole number that fits in an Int.
 - Any of the three fields is missing.
 - The mode is unknown, though bytes can miss that, as below.
+- Bytes have an extra field. JSON skips one, unless it's read by `json.decode_strict`.
 
 `json.decode` then fails with a `json.Error`, and either format's `try_decode` returns none. Nothing
 is swapped, clamped or given a default.
+
+In JSON, **an end that's written with no point or exponent is safe with every reader** of Stet's.
+Other spellings may be refused: `5.00` always is, and `5.0` is by `json.decode_strict`.
 
 What you read is never an empty range, but **damaged bytes, or another type's, may read as other
 bounds,** with no error. Bytes have no checksum, and hold only a short hash of each name. So one
@@ -264,7 +268,9 @@ check `low <= high` on every read, and fail if it's false.
 - The text of each failure, and of bounds.
 - That your program can't make an empty range. test/no_panics.sh expects the compiler to refuse
   each way of trying.
-- That reading refuses an empty range, a bad end, an unknown mode and a missing field.
+- That reading refuses an empty range, a bad end, a missing field, an extra field in bytes, and an
+  unknown mode, within the limit that Saving gives for bytes.
+- Which spellings of an end each JSON reader accepts.
 - The exact JSON and bytes, and that what 71adba2 wrote still reads as the same bounds.
 - A split's speed. test/million.sh splits by five lists of a million weights, and allows 10 s for
   each, so that a busy machine passes too.

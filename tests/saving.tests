@@ -47,10 +47,16 @@ test "a list of bounds has the JSON that 71adba2 wrote" {
   expect json.encode(mixer.ranges) == ranges
 }
 
-// Expects an error from the text by itself, in a record and in a list.
+fn read_node(text: Str) -> Bounds { json.parse(text).root().decode<Bounds>() }
+fn read_node_strictly(text: Str) -> Bounds { json.parse(text).root().decode_strict<Bounds>() }
+
+// Expects an error from every reader, and when the text is in a record or a list.
 fn expect_refused(limit: Str) {
   expect json.decode<Bounds>(limit) fails json.Error
   expect json.try_decode<Bounds>(limit) is none
+  expect json.decode_strict<Bounds>(limit) fails json.Error
+  expect read_node(limit) fails json.Error
+  expect read_node_strictly(limit) fails json.Error
   expect json.decode<Account>(`{"name":"x","limit":` + limit + "}") fails json.Error
   expect json.decode<List<Bounds>>("[{json.encode(widest)},{limit}]") fails json.Error
 }
@@ -95,6 +101,31 @@ test "an end may be written as 5.0, but not in a way that a float may have round
   expect_refused(`{"low":0,"high":9007199254740993.0,"mode":"wrap"}`)
   expect_refused(`{"low":0,"high":1e2,"mode":"wrap"}`)
 }
+
+fn expect_read_unless_strict(saved: Str, bounds: Bounds) {
+  expect json.decode<Bounds>(saved) == bounds
+  expect json.try_decode<Bounds>(saved) == bounds
+  expect read_node(saved) == bounds
+}
+
+fn with_high_end(high: Str) -> Text { `{"low":0,"high":` + high + `,"mode":"reject"}` }
+
+test "an end with no point or exponent is safe with every reader" (drawn: Bounds) {
+  bounds = each(Bounds(0, 5, :reject), widest, drawn)
+  saved = "\{\"low\":{bounds.low},\"high\":{bounds.high},\"mode\":\"{bounds.mode}\"}"
+  expect_read_unless_strict(saved, bounds)
+  expect json.decode_strict<Bounds>(saved) == bounds
+  expect read_node_strictly(saved) == bounds
+}
+
+test "only a strict reader refuses an end of 5.0" {
+  saved = with_high_end("5.0")
+  expect_read_unless_strict(saved, Bounds(0, 5, :reject))
+  expect json.decode_strict<Bounds>(saved) fails json.Error
+  expect read_node_strictly(saved) fails json.Error
+}
+
+test "every reader refuses an end of 5.00" { expect_refused(with_high_end("5.00")) }
 
 test "an unknown member is skipped, unless the reader is strict" {
   saved = `{"low":0,"high":5,"mode":"reject","step":1}`
@@ -142,6 +173,7 @@ test "bytes that hold an empty range are refused" {
 data NoLow is Bytes { high: Int, mode: Mode }
 data NoHigh is Bytes { low: Int, mode: Mode }
 data NoMode is Bytes { low: Int, high: Int }
+data ExtraField is Bytes { low: Int, high: Int, mode: Mode, step: Int }
 data UnsignedEnd is Bytes { low: Int, high: u64, mode: Mode }
 data FloatEnd is Bytes { low: Int, high: F64, mode: Mode }
 data OtherMode is Bytes { low: Int, high: Int, mode: OtherModes }
@@ -155,6 +187,12 @@ test "bytes with a missing field are refused" {
   expect read_as_bounds(NoLow { high: 5, mode: :clamp }) is none
   expect read_as_bounds(NoHigh { low: 0, mode: :clamp }) is none
   expect read_as_bounds(NoMode { low: 0, high: 5 }) is none
+}
+
+test "bytes with an extra field are refused" {
+  record = ExtraField { low: 0, high: 5, mode: :reject, step: each(0, 1) }
+  expect read_as_bounds(record) is none
+  expect bytes.try_decode<List<Bounds>>(bytes.encode(List.filled(2, record))) is none
 }
 
 test "bytes with an end that isn't an Int are refused" {
