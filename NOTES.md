@@ -18,7 +18,8 @@
 6. Nothing overflows, crashes or hangs, whatever my numbers are and however wide my range is. If I
    ask for an empty range, I get an error.
 7. When a result is rejected, I'm told the true result and the ends of my range.
-8. Making bounds and calculating with them never allocates. Saving and reading them may.
+8. Making bounds and calculating with them never allocates. Saving and reading them may. If I pass
+   one list as both a split's weights and its room, it's copied before the call, which allocates.
 9. Bounds that I save read back with the same ends and mode, however wide my range is.
 10. Whatever is in the data that I read, I get an error or a range that isn't empty, and never a
     crash. Nothing is swapped, clamped or given a default.

@@ -200,6 +200,10 @@ flipped bit can move an end, and an unknown mode can pass for a known one, as `m
 None of the calls under Calls allocates, even when it fails. Saving or reading bounds may, and so
 may turning a failure or bounds into text.
 
+There's one limit. If you pass one list as both the weights and the room, as in
+`split(10, lines, edit lines)`, the shares are right, but Stet copies the list first, and that
+allocates. Give a split separate room to avoid it.
+
 On one x86-64 machine, bench/main.stet measured 1 to 4 ns for a sum or a product, and 10 to 25 ns
 for a call that divides. Wrapping a result divides unless the range's size is a power of two, and
 that's slower for a result that's wider than 64 bits: such a call took 65 to 110 ns. On another
@@ -255,7 +259,7 @@ in bounded.stet, splitting.stet, proved.stet and test/no_panics.sh.
 - It ends, and never overflows or panics.
 - It doesn't allocate. The compiler checks that here and in the program in test/no_panics.sh, but
   not in a JavaScript build. To have it checked in your program, write `claim never allocates` in
-  the function that makes the calls.
+  the function that makes the calls. That also catches the copy that's described under Speed.
 
 The proofs assume the claims of Stet's standard library, and stop where a call returns. Arithmetic
 that you write in an argument, such as the product in `add(a * b, c)`, is Stet's own, and panics if

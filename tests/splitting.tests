@@ -67,6 +67,12 @@ test "amounts and weights can be as large as an Int, and their total larger" {
     == ([4611686018427387903, 4611686018427387904], 0)
 }
 
+test "one list can be both the weights and the room" {
+  var lines: List<Int> = [13, 42, 45]
+  expect widest.split(10, lines, edit lines) == 0
+  expect lines == [1, 4, 5]
+}
+
 test "what the bounds take from a share goes to the leftover" {
   expect by_weights(widest, 101, [1, 5, 6]) == ([8, 42, 51], 0)
   expect by_weights(Bounds(0, 40, :clamp), 101, [1, 5, 6]) == ([8, 40, 40], 13)
