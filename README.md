@@ -138,7 +138,12 @@ The amount is any Int, and each weight is any Int from 0 up. Their total needn't
 A share's exact part is the amount times its weight, over that total. Its *true share* starts as the
 exact part, rounded toward zero. The units still missing go one each to the shares that lost the
 largest fractions, and among equal fractions to the earlier. A negative amount gives the true shares
-of its positive twin, negated, so a refund undoes its charge line by line if the range has both.
+of its positive twin, negated, so one refund of the whole amount undoes its charge line by line, if
+the range has both.
+
+Partial refunds needn't: 100 in three is 34, 33 and 33, but two refunds of 50 return 34, 34 and 32.
+And a larger amount can give someone a smaller share. By the weights 6, 6 and 2, 10 gives 4, 4 and
+2, but 11 gives 5, 5 and 1.
 
 The bounds then apply once to each true share, even one of 0, and not to the amount or the weights.
 What they take from one share, or add to it, isn't passed to the others. The leftover is the amount

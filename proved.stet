@@ -203,7 +203,8 @@ pub proof fn units_go_to_the_largest_fractions(amount: Int, weights: [Int], up: 
   bounded.the_line_is_in_order(bounded.lost_fractions(amount, weights), down, up)
 }
 
-// A refund undoes its charge line by line. So the law above covers negative amounts too.
+// One refund of the whole amount undoes its charge line by line. So the law above covers negative
+// amounts too.
 pub proof fn a_refund_mirrors_its_charge(amount: Int, weights: [Int], at: Int) {
   require can_split(weights), 0 <= at < weights.size
   claim true_share(-amount, weights, at) == -true_share(amount, weights, at)

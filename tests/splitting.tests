@@ -67,6 +67,16 @@ test "amounts and weights can be as large as an Int, and their total larger" {
     == ([4611686018427387903, 4611686018427387904], 0)
 }
 
+test "a larger amount can give someone a smaller share" {
+  expect by_weights(widest, 10, [6, 6, 2]) == ([4, 4, 2], 0)
+  expect by_weights(widest, 11, [6, 6, 2]) == ([5, 5, 1], 0)
+}
+
+test "two refunds of half a charge needn't undo it line by line" {
+  expect equally(widest, 100, 3) == ([34, 33, 33], 0)
+  expect equally(widest, -50, 3) == ([-17, -17, -16], 0)
+}
+
 test "one list can be both the weights and the room" {
   var lines: List<Int> = [13, 42, 45]
   expect widest.split(10, lines, edit lines) == 0
