@@ -1,10 +1,7 @@
 # Notes
 
 ## Open questions about the spec
-- Should prorating to a step round to a whole number first? The three calls that it replaces do, so
-  they round twice. I took it that it shouldn't, by rule 3, and none of the ticket's cases tells the
-  two apart. So 149 / 10 to the nearest 10, with ties away from zero, gives 10, where the three
-  calls give 15 and then 20.
+None.
 
 ## Rules that must always hold
 1. I get what unlimited integers would give, with my bounds applied once, at the end.
