@@ -293,7 +293,6 @@ inline fn Search.halve(self, rate: Rate, weights: [Int], missing: Int) -> Search
   middle = @low + (@high - @low) / 2
   above = weights.count(weight => rate.lost(weight) > middle)
   prove above == lost.count(each => each > middle)
-  prove above == lost.count(each => each >= middle + 1)
   if above > missing { return Search { ..self, low: middle + 1 } }
   Search { low: @low, high: middle, above_high: above }
 }
