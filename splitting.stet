@@ -256,7 +256,7 @@ fn find_cutoff(rate: Rate, weights: [Int]) -> Cutoff {
     invariant given == search.above_high + lost[..at].count(each => each == high)
     invariant given <= missing
 
-    if given == missing { return Cutoff { lost: high, ties_end: at } }
+    if given >= missing { return Cutoff { lost: high, ties_end: at } }
     if rate.lost(weight) == high { given += 1 }
   }
 
@@ -271,17 +271,18 @@ const bucket_count = 4096
 const long_list_size = 512
 
 // The cutoff's fraction is from `low` to `high`, and `above_high` shares lost more than that.
-type Search { low: i128, high: i128, above_high: Int } where 0 <= low <= high < 1 << 126
+type Search { low: i128, high: i128, above_high: Int }
+  where 0 <= low and high < 1 << 126 and above_high >= 0
 
 spec fn Search.has_cutoff(self, lost: [Int], missing: Int) -> Bool {
-  @above_high == lost.count(each => each > @high)
+  @low <= @high
+    and @above_high == lost.count(each => each > @high)
     and @above_high <= missing <= lost.count(each => each >= @low)
 }
 
 // Keeps the half of the range that has the cutoff.
 inline fn Search.halve(self, rate: Rate, weights: [Int], missing: Int) -> Search {
-  require @low < @high
-  proved require every weight in weights { weight >= 0 }
+  require @low < @high, every weight in weights { weight >= 0 }
   proved require rate.total == weights.sum()
   spec lost = lost_fractions(rate.amount, weights)
 
@@ -300,11 +301,11 @@ inline fn Search.halve(self, rate: Rate, weights: [Int], missing: Int) -> Search
 // Cuts the range into buckets, counts the fractions in each, and keeps the one that has the cutoff.
 // That's trimmed to the least and the greatest fraction, so the search ends once they all tie.
 fn Search.narrow_to_bucket(self, rate: Rate, weights: [Int], missing: Int) -> Search {
-  proved require every weight in weights { weight >= 0 }
+  require @low < @high, @above_high < missing, every weight in weights { weight >= 0 }
   proved require rate.total == weights.sum()
   spec lost = lost_fractions(rate.amount, weights)
 
-  proved require @has_cutoff(lost, missing) and @above_high < missing
+  proved require @has_cutoff(lost, missing)
   claim result.has_cutoff(lost, missing)
   claim result.high - result.low <= (@high - @low) / bucket_count
   claim cost.steps() <= weights.size + 2 * bucket_count
@@ -330,10 +331,12 @@ fn Search.narrow_to_bucket(self, rate: Rate, weights: [Int], missing: Int) -> Se
     }
   }
 
+  // If no earlier bucket has the cutoff, the last one does.
   var bucket = 0, above = @above_high
-  while above + counts[bucket] < missing {
-    invariant 0 <= bucket < bucket_count and @high - bucket * width >= @low
-    invariant above == lost.count(each => each > @high - bucket * width) and above < missing
+  while bucket < bucket_count - 1 and counts[bucket] < missing - above {
+    invariant 0 <= bucket < bucket_count and 0 <= above < missing
+    invariant @high - bucket * width >= @low
+    invariant above == lost.count(each => each > @high - bucket * width)
     decreases bucket_count - bucket
 
     proof a_bucket_is_next_in_line(self, lost, width, bucket)
