@@ -112,3 +112,20 @@ END
 stet prove src/save.stet
 stet prove src/use.stet
 stet test src/use.stet
+
+# One list as both the weights and the room is copied, and README.md says that this claim catches it.
+cat > src/in_place.stet <<'END'
+import local/bounded { Bounds }
+
+pub fn split_in_place(bounds: Bounds, amount: Int, edit lines: List<Int>) -> i128 {
+  claim never allocates
+
+  bounds.split(amount, lines, edit lines)
+}
+END
+
+if stet prove src/in_place.stet > reason.txt 2>&1 || ! grep -q 'may-allocate.*copies' reason.txt; then
+  echo "The copy of the weights wasn't reported" >&2
+  cat reason.txt >&2
+  exit 1
+fi
