@@ -214,9 +214,25 @@ for a call that divides. Wrapping a result divides unless the range's size is a 
 that's slower for a result that's wider than 64 bits: such a call took 65 to 110 ns. On another
 machine, `mul_div_to_step` took up to about twice as long as `mul_div`.
 
-A split has nowhere to sort, so it goes over the weights up to once for each bit of their total, and
-a few times more. On another x86-64 machine, bench/million.stet measured 0.03 s for the weights from
-1 to a million, and up to 1.5 s for a million of the largest.
+A split has nowhere to sort, so it goes over the weights several times. For 512 weights or more, it
+keeps 32 KB of counts on the stack. These are the times for a million weights in release builds, on
+another x86-64 machine, with node 22 for Wasm and JavaScript:
+
+| A million weights | Amount | Native | `--wasm` | `--js` |
+|-|-|-:|-:|-:|
+| From 1 to a million | 500,000 | 0.06 s | 0.07 s | 0.4 s |
+| Each 10^9 | 10^12 + 1 | 0.04 s | 0.18 s | 1.6 s |
+| Each 2^63 - 1 | 100 | 0.11 s | 0.28 s | 1.4 s |
+| Each 2^63 - 1 | -2^63 or 2^63 - 1 | 0.11 s | 0.38 s | 2.8 s |
+| From 2^63 - 1 downward | 3 | 0.15 s | 0.45 s | 2.2 s |
+| 1, 2, 3 and 4 million, repeated | 10^12 + 1 | 0.07 s | 0.08 s | 2.4 s |
+| Eight sizes from 2^63 - 1 to 0, repeated | 2^63 - 1 | 0.19 s | 0.41 s | 2.8 s |
+| Random, up to 2^63 - 1 | 2^63 - 1 | 0.20 s | 0.51 s | 4.0 s |
+| Near ties, built to need every pass | 1 - 2^63 | 0.24 s | 0.74 s | 6.2 s |
+
+That machine's speed varies, and the slowest run of the last row took 8.2 s. bench/near_ties.stet
+measures that row, and bench/million.stet the others. Natively, bench/short.stet measured 0.1 µs for
+a split by 3 random 16-bit weights, and 0.7 µs for 20.
 
 ## What's proved
 These hold for every range, mode, rounding rule, operand, step and list of weights. The claims are
@@ -255,6 +271,8 @@ in bounded.stet, splitting.stet, proved.stet and test/no_panics.sh.
   the earlier.
 - A split fails exactly when its table of failures says. It reports the first that applies, with the
   details that the table gives, and leaves the room as it was.
+- `split` takes at most 13 steps for each of up to a million weights, and 60,000 more. A step is
+  roughly one turn of a loop, by Stet's model of cost. How long that takes is only tested.
 
 **Saving**, for bounds by themselves, a list of bounds and the Account above
 - What you save reads back with the same ends and mode, from JSON and from bytes.
@@ -281,8 +299,9 @@ check `low <= high` on every read, and fail if it's false.
   unknown mode, within the limit that Saving gives for bytes.
 - Which spellings of an end each JSON reader accepts.
 - The exact JSON and bytes, and that what 71adba2 wrote still reads as the same bounds.
-- A split's speed. test/million.sh splits by five lists of a million weights, and allows 10 s for
-  each, so that a busy machine passes too.
+- A split's time. test/million.sh makes twelve splits of a million weights in native, Wasm and
+  JavaScript release builds, and expects each to take under 10 s. slow/near_ties.sh, which you run
+  by hand, does the same for the slowest list that we know.
 - This page's examples, and the numbers in its table of rounding rules. test/readme.sh runs them in
   a new program that adds the package.
 

@@ -34,6 +34,8 @@ None of these is a bug, but each could surprise a user.
 ## 2027-01-06, at 80e7601: one bug, of speed
 
 ### The bug: as JavaScript, a split of a million large weights takes up to a minute
+This has since been fixed, and README.md now gives the limits in points 6 to 9 below.
+
 **Input.** `Bounds(Int.min_value(), Int.max_value(), :reject).split(amount, weights, edit shares)`,
 with a million equal weights, in a program that's run by `stet run --release --js`.
 
