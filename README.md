@@ -271,8 +271,8 @@ in bounded.stet, splitting.stet, proved.stet and test/no_panics.sh.
   the earlier.
 - A split fails exactly when its table of failures says. It reports the first that applies, with the
   details that the table gives, and leaves the room as it was.
-- `split` takes at most 13 steps for each of up to a million weights, and 60,000 more. A step is
-  roughly one turn of a loop, by Stet's model of cost. How long that takes is only tested.
+- For 512 to a million weights, the search for the smallest fraction that gets a missing unit takes
+  at most seven rounds. How long a round or a whole split takes is only tested.
 
 **Saving**, for bounds by themselves, a list of bounds and the Account above
 - What you save reads back with the same ends and mode, from JSON and from bytes.

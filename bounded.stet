@@ -4,7 +4,6 @@
 pub module
 
 import bytes { Bytes }
-import cost
 import json { Json }
 
 must not panic

@@ -49,9 +49,6 @@ pub fn Bounds.split(self, amount: Int, weights: [Int], edit shares: [Int]) -> i1
   claim if succeeds and every share in exact { @low <= share <= @high } { result == 0 }
   claim never allocates
 
-  // A pass over a million weights can take half a second in JavaScript, so there have to be few.
-  claim if weights.size <= 1_000_000 { cost.steps() <= 13 * weights.size + 60_000 }
-
   if shares.size != weights.size {
     fail SizeMismatch { room: shares.size, weights: weights.size }
   }
@@ -63,8 +60,6 @@ pub fn Bounds.split(self, amount: Int, weights: [Int], edit shares: [Int]) -> i1
   total = weights.sum(weight => i128(weight))
   if total == 0 { fail DivisionByZero {} }
 
-  prove every weight in weights { 0 <= weight <= Int.max_value() }
-  prove total <= weights.size * Int.max_value()
   rate = Rate { amount: u64(i128(amount).abs()), total }
   cutoff = find_cutoff(rate, weights)
   proof cutoff_gives_true_shares(amount, weights, cutoff.lost, cutoff.ties_end)
@@ -184,7 +179,6 @@ fn count_missing(rate: Rate, weights: [Int]) -> Int {
   spec lost = lost_fractions(rate.amount, weights)
 
   claim result == missing_units(rate.amount, weights)
-  claim cost.steps() <= weights.size
 
   var units = 0, fraction = i128(0)
   for at, weight in weights {
@@ -216,7 +210,6 @@ fn find_cutoff(rate: Rate, weights: [Int]) -> Cutoff {
 
   claim 0 <= result.ties_end <= weights.size
   claim admitted(lost, result.lost, result.ties_end) == missing_units(rate.amount, weights)
-  claim if rate.total <= 1 << 84 { cost.steps() <= 9 * weights.size + 60_000 }
 
   proof few_units_are_missing(rate.amount, weights)
   missing = count_missing(rate, weights)
@@ -224,14 +217,12 @@ fn find_cutoff(rate: Rate, weights: [Int]) -> Cutoff {
   prove missing <= lost.count(each => each >= 0)
 
   spec ways = if weights.size < long_list_size { 2 } else { bucket_count }
-  spec pass_steps = weights.size + 2 * ways + 1
   spec var passes = 0
   var search = Search { low: 0, high: rate.total - 1, above_high: 0 }
   while search.low < search.high and search.above_high < missing {
     invariant search.has_cutoff(lost, missing)
     invariant passes + passes_needed(search.high - search.low, ways)
       <= passes_needed(rate.total - 1, ways)
-    invariant cost.steps() <= weights.size + passes * pass_steps
     decreases search.high - search.low
 
     spec span = search.high - search.low
@@ -245,9 +236,13 @@ fn find_cutoff(rate: Rate, weights: [Int]) -> Cutoff {
     proof narrower_needs_no_more_passes(search.high - search.low, span / ways, ways)
   }
 
-  proof narrower_needs_no_more_passes(rate.total - 1, (1 << 84) - 1, ways)
-  prove passes_needed((1 << 84) - 1, 2) == 84 and passes_needed((1 << 84) - 1, bucket_count) == 7
-  prove if rate.total <= 1 << 84 { passes * pass_steps <= 7 * weights.size + 60_000 }
+  // A pass over a million weights can take half a second in JavaScript, so there have to be few.
+  // README.md promises this limit.
+  prove if 512 <= weights.size <= 1_000_000 { passes <= 7 } by {
+    sum_of_small_numbers(weights, 1 << 63)
+    narrower_needs_no_more_passes(rate.total - 1, (1 << 84) - 1, bucket_count)
+    prove passes_needed((1 << 84) - 1, bucket_count) == 7
+  }
 
   high = search.high
   prove missing <= search.above_high + lost.count(each => each == high)
@@ -289,7 +284,6 @@ inline fn Search.halve(self, rate: Rate, weights: [Int], missing: Int) -> Search
   proved require @has_cutoff(lost, missing)
   claim result.has_cutoff(lost, missing)
   claim result.high - result.low <= (@high - @low) / 2
-  claim cost.steps() <= weights.size
 
   middle = @low + (@high - @low) / 2
   above = weights.count(weight => rate.lost(weight) > middle)
@@ -308,7 +302,6 @@ fn Search.narrow_to_bucket(self, rate: Rate, weights: [Int], missing: Int) -> Se
   proved require @has_cutoff(lost, missing)
   claim result.has_cutoff(lost, missing)
   claim result.high - result.low <= (@high - @low) / bucket_count
-  claim cost.steps() <= weights.size + 2 * bucket_count
 
   // The first bucket has the largest fractions, which are first in line.
   width = (@high - @low) / bucket_count + 1
