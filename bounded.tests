@@ -1,8 +1,9 @@
+// Makes bounds, and converts and calculates with them. The other subjects are in tests/.
+import ./tests/extremes { least, most, widest }
+
 const percent = Bounds { low: 0, high: 100, mode: :reject }
 const sample = Bounds { low: -32_768, high: 32_767, mode: :clamp }
 const hour = Bounds { low: 1, high: 12, mode: :wrap }
-
-fn every_int(mode: Mode) -> Bounds { Bounds { low: Int.min_value(), high: Int.max_value(), mode } }
 
 test "a range needs at least one number" {
   expect Bounds(5, 4, each(Mode.all)) fails EmptyRange { low: 5, high: 4 }
@@ -22,9 +23,9 @@ test "a number outside the range is rejected, clamped or wrapped" {
 }
 
 test "the widest integer types can be converted" {
-  expect every_int(:wrap).convert(u64.max_value()) == -1
-  expect every_int(:clamp).convert(u64.max_value()) == Int.max_value()
-  expect every_int(:wrap).convert(i128.max_value()) == -1
+  expect widest(:wrap).convert(u64.max_value()) == -1
+  expect widest(:clamp).convert(u64.max_value()) == most
+  expect widest(:wrap).convert(i128.max_value()) == -1
   expect hour.convert(i128.min_value()) == 4
 }
 
@@ -37,7 +38,7 @@ test "a failure says what went wrong" {
 test "a message has the whole of a true result that's too wide for an Int" {
   expect percent.convert(i128.min_value()) fails OutOfRange(e)
     and "{e}" == "-170141183460469231731687303715884105728 is outside the range from 0 to 100"
-  expect percent.mul(Int.min_value(), Int.min_value()) fails OutOfRange(e)
+  expect percent.mul(least, least) fails OutOfRange(e)
     and "{e}" == "85070591730234615865843651857942052864 is outside the range from 0 to 100"
 }
 
@@ -64,16 +65,15 @@ test "the order of clamped additions can matter" {
 }
 
 test "nothing overflows when the range is every Int" {
-  least = Int.min_value()
-  expect every_int(:reject).mul(least, least) fails OutOfRange(e) and e.value == i128(1) << 126
-  expect every_int(:clamp).neg(least) == Int.max_value()
-  expect every_int(:wrap).neg(least) == least
+  expect widest(:reject).mul(least, least) fails OutOfRange(e) and e.value == i128(1) << 126
+  expect widest(:clamp).neg(least) == most
+  expect widest(:wrap).neg(least) == least
 }
 
 test "wrapping over every Int is the machine's own wrapping" (a: Int, b: Int) {
-  expect every_int(:wrap).add(a, b) == a +% b
-  expect every_int(:wrap).sub(a, b) == a -% b
-  expect every_int(:wrap).mul(a, b) == a *% b
+  expect widest(:wrap).add(a, b) == a +% b
+  expect widest(:wrap).sub(a, b) == a -% b
+  expect widest(:wrap).mul(a, b) == a *% b
 }
 
 // These are 2.5, 3.5, 2.4 and 2.6, and then their negatives, in tenths.
@@ -105,7 +105,7 @@ test "a quotient is rounded before it's bounded" {
 }
 
 test "dividing by zero is an error in every mode" {
-  bounds = every_int(each(Mode.all))
+  bounds = widest(each(Mode.all))
   a = each(-1, 0, 1)
   expect bounds.div(a, 0, :floor) fails DivisionByZero
   expect bounds.mul_div(a, 0, 0, :floor) fails DivisionByZero
@@ -113,21 +113,20 @@ test "dividing by zero is an error in every mode" {
 }
 
 test "the least Int can be divided by -1" {
-  least = Int.min_value()
-  expect every_int(:reject).div(least, -1, :down) fails OutOfRange(e) and e.value == i128(1) << 63
-  expect every_int(:clamp).div(least, -1, :down) == Int.max_value()
-  expect every_int(:wrap).div(least, -1, :down) == least
+  expect widest(:reject).div(least, -1, :down) fails OutOfRange(e) and e.value == i128(1) << 63
+  expect widest(:clamp).div(least, -1, :down) == most
+  expect widest(:wrap).div(least, -1, :down) == least
 }
 
 test "multiply-then-divide keeps the whole product" {
-  n = each(Int.min_value(), Int.max_value())
-  expect every_int(:reject).mul_div(n, n, n, each(Round.all)) == n
+  n = each(least, most)
+  expect widest(:reject).mul_div(n, n, n, each(Round.all)) == n
   expect percent.mul_div(1 << 62, 100, 1 << 62, :floor) == 100
 }
 
 // Splits an amount by prorating its running totals, as users did before there was `split`.
 fn shares_of(amount: Int, parts: [u32], rounding: Round) -> List<Int> {
-  bounds = every_int(:reject)
+  bounds = widest(:reject)
   whole = parts.sum(part => Int(part))
   var shares = List<Int>(), running_total = 0, given = 0
   for part in parts {

@@ -2,6 +2,7 @@
 import big { Integer }
 import bounded { Bounds, DivisionByZero, Mode, NegativeWeight, OutOfRange, SizeMismatch }
 import random
+import ./extremes { least, most, widest }
 
 // How a call ended. A rejection has the true result, and the ends of the range.
 type Outcome = number(Integer) | rejected(Integer, Int, Int) | division_by_zero
@@ -67,10 +68,7 @@ fn bounds_between(ends: [Int]) -> List<Bounds> {
 }
 
 const small = [-4, -3, -2, -1, 0, 1, 2, 3, 4]
-const least = Int.min_value()
-const most = Int.max_value()
 const extreme = [least, least + 1, -(1 << 32), -1, 0, 2, 1 << 32, most - 1, most]
-const widest = Bounds(least, most, :reject)
 
 test "conversion matches the model" (bounds: Bounds, value: i128) {
   expect outcome(() => bounds.convert(value)) == model_convert(bounds, unlimited(value))
@@ -160,13 +158,13 @@ test "prorating to a step matches the model" (
   step: Int,
   rounding: Round,
 ) {
-  check_step(each(bounds, widest), a, b, divisor, step, rounding)
+  check_step(each(bounds, widest(:reject)), a, b, divisor, step, rounding)
 }
 
 test "prorating to a step matches the model on all small and all extreme operands" {
   numbers = each(small, extreme)
   rounding = each(Round.all)
-  bounds = each(widest, Bounds(-2, most, :clamp), Bounds(-2, most, :wrap))
+  bounds = each(widest(:reject), Bounds(-2, most, :clamp), Bounds(-2, most, :wrap))
   for a in numbers {
     for b in numbers {
       for divisor in numbers {
@@ -185,7 +183,7 @@ test "prorating to a step matches the model on and beside ties" (
 ) {
   for divisor in 2 * Int(scale) - 1..=2 * Int(scale) + 1 {
     for rounding in Round.all {
-      check_step(widest, Int(halves) * scale, step, divisor, step, rounding)
+      check_step(widest(:reject), Int(halves) * scale, step, divisor, step, rounding)
     }
   }
 }
@@ -307,7 +305,7 @@ type Weight = Int where it >= 0
 test "a split matches the model" (bounds: Bounds, amount: Int, lines: List<(Weight, Int)>) {
   weights = lines.map(((weight, _)) => Int(weight))
   room = lines.map(((_, held)) => held)
-  check_split(each(bounds, widest), amount, weights, room)
+  check_split(each(bounds, widest(:reject)), amount, weights, room)
 }
 
 test "a bad split fails as the model does" (bounds: Bounds, weights: List<Int>, room: List<Int>) {
@@ -315,7 +313,7 @@ test "a bad split fails as the model does" (bounds: Bounds, weights: List<Int>, 
 }
 
 test "an equal split matches the model" (bounds: Bounds, amount: Int, room: List<Int>) {
-  tried = each(bounds, widest)
+  tried = each(bounds, widest(:reject))
   expect split_outcome(room, (edit shares) => tried.split_equally(amount, edit shares))
     == model_split(tried, amount, List.filled(room.size, 1), room.size)
 }
@@ -324,7 +322,7 @@ test "a split matches the model on all small and all extreme cases" {
   (amounts, weights) =
     each((small, [-1, 0, 1, 2, 3, 5]), (extreme, [0, 1, 1 << 32, 1 << 62, most - 1, most]))
 
-  bounds = each(widest, Bounds(-1, 2, :reject), Bounds(1, 2, :clamp), Bounds(-1, 1, :wrap))
+  bounds = each(widest(:reject), Bounds(-1, 2, :reject), Bounds(1, 2, :clamp), Bounds(-1, 1, :wrap))
   for amount in amounts {
     for a in weights {
       for b in weights {
@@ -337,7 +335,7 @@ test "a split matches the model on all small and all extreme cases" {
 // Weights that are close together lose fractions that are equal, or differ only in their last bits.
 test "a split matches the model on near ties" (amount: Int, top: Weight, gaps: List<u8>) {
   weights = gaps.map(gap => max(top - gap % 4, 0))
-  check_split(widest, amount, weights, weights)
+  check_split(widest(:reject), amount, weights, weights)
 }
 
 // A long list's cutoff is searched for in another way. The sizes here are on both sides of 512,
@@ -347,7 +345,7 @@ test "a split by a long list matches the model" (amount: Int, top: Weight, seed:
   spread = 1 << rng.below(63)
   var weights = List.filled_by(508 + rng.below(32), _ => max(top - rng.below(spread), 0))
   for bit in 0..rng.below(64) { weights[rng.below(weights.size)] = max(top - (1 << bit), 0) }
-  check_split(widest, amount, weights, weights)
+  check_split(widest(:reject), amount, weights, weights)
 }
 
 // With totals near the number of buckets or twice that, the cutoff falls on their edges.
@@ -355,6 +353,6 @@ test "a split by a long list of small weights matches the model" {
   var weights = List.filled_by(512, at => at % 16)
   weights[0] = each(4095, 4096, 4097, 8192, 8193) - weights.sum()
   for amount in [0, 1, 2, 3, 273, 2048, 4095, 4096, 4097, 8191, least, most] {
-    check_split(widest, amount, weights, weights)
+    check_split(widest(:reject), amount, weights, weights)
   }
 }

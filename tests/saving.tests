@@ -3,6 +3,7 @@ import bounded { Bounds, Mode, OutOfRange }
 import bytes { Bytes }
 import codec
 import json { Json }
+import ./extremes { least, widest }
 
 data Account is Json, Bytes { name: Text, limit: Bounds }
 data Mixer is Json, Bytes { ranges: List<Bounds> }
@@ -11,8 +12,7 @@ data Mixer is Json, Bytes { ranges: List<Bounds> }
 data Unchecked is Json, Bytes { low: Int, high: Int, mode: Mode }
 
 const account = Account { name: "x", limit: Bounds(0, 5, :reject) }
-const widest = Bounds(Int.min_value(), Int.max_value(), :clamp)
-const mixer = Mixer { ranges: [Bounds(0, 5, :reject), Bounds(-300, -7, :wrap), widest] }
+const mixer = Mixer { ranges: [Bounds(0, 5, :reject), Bounds(-300, -7, :wrap), widest(:clamp)] }
 
 test "an account is saved with its limit, which works when it's read back" {
   saved = `{"name":"x","limit":{"low":0,"high":5,"mode":"reject"}}`
@@ -32,9 +32,9 @@ test "JSON is read in any order, and written in one" {
 
 test "the widest range is saved exactly" {
   saved = `{"low":-9223372036854775808,"high":9223372036854775807,"mode":"clamp"}`
-  expect json.decode<Bounds>(saved) == widest
-  expect json.encode(widest) == saved
-  expect bytes.try_decode<Bounds>(bytes.encode(widest)) == widest
+  expect json.decode<Bounds>(saved) == widest(:clamp)
+  expect json.encode(widest(:clamp)) == saved
+  expect bytes.try_decode<Bounds>(bytes.encode(widest(:clamp))) == widest(:clamp)
 }
 
 test "a list of bounds has the JSON that 71adba2 wrote" {
@@ -58,7 +58,7 @@ fn expect_refused(limit: Str) {
   expect read_node(limit) fails json.Error
   expect read_node_strictly(limit) fails json.Error
   expect json.decode<Account>(`{"name":"x","limit":` + limit + "}") fails json.Error
-  expect json.decode<List<Bounds>>("[{json.encode(widest)},{limit}]") fails json.Error
+  expect json.decode<List<Bounds>>("[{json.encode(widest(:clamp))},{limit}]") fails json.Error
 }
 
 test "JSON that holds an empty range is refused" {
@@ -111,7 +111,7 @@ fn expect_read_unless_strict(saved: Str, bounds: Bounds) {
 fn with_high_end(high: Str) -> Text { `{"low":0,"high":` + high + `,"mode":"reject"}` }
 
 test "an end with no point or exponent is safe with every reader" (drawn: Bounds) {
-  bounds = each(Bounds(0, 5, :reject), widest, drawn)
+  bounds = each(Bounds(0, 5, :reject), widest(:clamp), drawn)
   saved = "\{\"low\":{bounds.low},\"high\":{bounds.high},\"mode\":\"{bounds.mode}\"}"
   expect_read_unless_strict(saved, bounds)
   expect json.decode_strict<Bounds>(saved) == bounds
@@ -196,8 +196,8 @@ test "bytes with an extra field are refused" {
 }
 
 test "bytes with an end that isn't an Int are refused" {
-  low = Int.min_value()  // Whatever Int the high end was taken for, the range wouldn't be empty.
-  expect read_as_bounds(UnsignedEnd { low, high: (1 << 63) - 1, mode: :clamp }) == widest
+  low = least  // Whatever Int the high end was taken for, the range wouldn't be empty.
+  expect read_as_bounds(UnsignedEnd { low, high: (1 << 63) - 1, mode: :clamp }) == widest(:clamp)
   expect read_as_bounds(UnsignedEnd { low, high: 1 << 63, mode: :clamp }) is none
   expect read_as_bounds(FloatEnd { low, high: 5.5, mode: :clamp }) is none
 }

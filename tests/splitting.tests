@@ -1,9 +1,6 @@
 // Splits amounts as a user's program does, with only what the package makes public.
 import bounded { Bounds, DivisionByZero, Mode, NegativeWeight, OutOfRange, SizeMismatch }
-
-const least = Int.min_value()
-const most = Int.max_value()
-const widest = Bounds(least, most, :reject)
+import ./extremes { least, most, widest }
 
 // These return the shares and the leftover.
 fn by_weights(bounds: Bounds, amount: Int, weights: [Int]) -> (List<Int>, i128) {
@@ -19,14 +16,14 @@ fn equally(bounds: Bounds, amount: Int, count: Size) -> (List<Int>, i128) {
 }
 
 test "an equal split gives the missing units to the first shares" {
-  expect equally(widest, 100, 3) == ([34, 33, 33], 0)
-  expect equally(widest, -100, 3) == ([-34, -33, -33], 0)
-  expect equally(widest, 2, 5) == ([1, 1, 0, 0, 0], 0)
+  expect equally(widest(:reject), 100, 3) == ([34, 33, 33], 0)
+  expect equally(widest(:reject), -100, 3) == ([-34, -33, -33], 0)
+  expect equally(widest(:reject), 2, 5) == ([1, 1, 0, 0, 0], 0)
 }
 
 test "the least and the greatest amounts can be split equally" {
-  expect equally(widest, least, 1) == ([least], 0)
-  expect equally(widest, most, 2) == ([1 << 62, (1 << 62) - 1], 0)
+  expect equally(widest(:reject), least, 1) == ([least], 0)
+  expect equally(widest(:reject), most, 2) == ([1 << 62, (1 << 62) - 1], 0)
 }
 
 test "a leftover can be too large for 64 bits" {
@@ -34,7 +31,7 @@ test "a leftover can be too large for 64 bits" {
 }
 
 test "an equal split into no room is division by zero" {
-  expect equally(Bounds(least, most, each(Mode.all)), each(5, 0), 0) fails DivisionByZero
+  expect equally(widest(each(Mode.all)), each(5, 0), 0) fails DivisionByZero
 }
 
 test "an equal split that's rejected at its last share writes none" {
@@ -49,42 +46,42 @@ test "an equal split that's rejected at its last share writes none" {
 }
 
 test "the missing units go to the shares that lost the most" {
-  expect by_weights(widest, 10, [13, 42, 45]) == ([1, 4, 5], 0)
-  expect by_weights(widest, 10, [45, 13, 42]) == ([5, 1, 4], 0)
-  expect by_weights(widest, -10, [13, 42, 45]) == ([-1, -4, -5], 0)
+  expect by_weights(widest(:reject), 10, [13, 42, 45]) == ([1, 4, 5], 0)
+  expect by_weights(widest(:reject), 10, [45, 13, 42]) == ([5, 1, 4], 0)
+  expect by_weights(widest(:reject), -10, [13, 42, 45]) == ([-1, -4, -5], 0)
 }
 
 test "among equal fractions the earlier share comes first, whatever its weight" {
-  expect by_weights(widest, 2, [0, 1, 3]) == ([0, 1, 1], 0)
-  expect by_weights(widest, 2, [0, 3, 1]) == ([0, 2, 0], 0)
+  expect by_weights(widest(:reject), 2, [0, 1, 3]) == ([0, 1, 1], 0)
+  expect by_weights(widest(:reject), 2, [0, 3, 1]) == ([0, 2, 0], 0)
 }
 
 test "amounts and weights can be as large as an Int, and their total larger" {
-  expect by_weights(widest, least, [most, most, most])
+  expect by_weights(widest(:reject), least, [most, most, most])
     == ([-3074457345618258603, -3074457345618258603, -3074457345618258602], 0)
-  expect by_weights(widest, least, [0, 5]) == ([0, least], 0)
-  expect by_weights(widest, most, [most - 1, most])
+  expect by_weights(widest(:reject), least, [0, 5]) == ([0, least], 0)
+  expect by_weights(widest(:reject), most, [most - 1, most])
     == ([4611686018427387903, 4611686018427387904], 0)
 }
 
 test "a larger amount can give someone a smaller share" {
-  expect by_weights(widest, 10, [6, 6, 2]) == ([4, 4, 2], 0)
-  expect by_weights(widest, 11, [6, 6, 2]) == ([5, 5, 1], 0)
+  expect by_weights(widest(:reject), 10, [6, 6, 2]) == ([4, 4, 2], 0)
+  expect by_weights(widest(:reject), 11, [6, 6, 2]) == ([5, 5, 1], 0)
 }
 
 test "two refunds of half a charge needn't undo it line by line" {
-  expect equally(widest, 100, 3) == ([34, 33, 33], 0)
-  expect equally(widest, -50, 3) == ([-17, -17, -16], 0)
+  expect equally(widest(:reject), 100, 3) == ([34, 33, 33], 0)
+  expect equally(widest(:reject), -50, 3) == ([-17, -17, -16], 0)
 }
 
 test "one list can be both the weights and the room" {
   var lines: List<Int> = [13, 42, 45]
-  expect widest.split(10, lines, edit lines) == 0
+  expect widest(:reject).split(10, lines, edit lines) == 0
   expect lines == [1, 4, 5]
 }
 
 test "what the bounds take from a share goes to the leftover" {
-  expect by_weights(widest, 101, [1, 5, 6]) == ([8, 42, 51], 0)
+  expect by_weights(widest(:reject), 101, [1, 5, 6]) == ([8, 42, 51], 0)
   expect by_weights(Bounds(0, 40, :clamp), 101, [1, 5, 6]) == ([8, 40, 40], 13)
   expect by_weights(Bounds(0, 40, :wrap), 101, [1, 5, 6]) == ([8, 1, 10], 82)
 }
@@ -105,7 +102,7 @@ test "the bounds apply even to a true share of 0" {
 }
 
 test "the wrong room is reported before the first negative weight, and that before a total of 0" {
-  bounds = Bounds(least, most, each(Mode.all))
+  bounds = widest(each(Mode.all))
   var four = [7, 7, 7, 7], two = [7, 7]
   expect bounds.split(100, [1, 1, -2, -3], edit four) fails NegativeWeight {
     weight: -2,
@@ -119,7 +116,7 @@ test "the wrong room is reported before the first negative weight, and that befo
 }
 
 test "no weight to split by is division by zero" {
-  bounds = Bounds(least, most, each(Mode.all))
+  bounds = widest(each(Mode.all))
   expect by_weights(bounds, 0, [0, 0]) fails DivisionByZero
   expect by_weights(bounds, 5, []) fails DivisionByZero
 }
