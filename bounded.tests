@@ -124,27 +124,22 @@ test "multiply-then-divide keeps the whole product" {
   expect percent.mul_div(1 << 62, 100, 1 << 62, :floor) == 100
 }
 
-// Splits an amount by prorating its running totals, as users did before there was `split`.
-fn shares_of(amount: Int, parts: [u32], rounding: Round) -> List<Int> {
-  bounds = widest(:reject)
-  whole = parts.sum(part => Int(part))
-  var shares = List<Int>(), running_total = 0, given = 0
-  for part in parts {
-    running_total += part
-    due = bounds.mul_div(amount, running_total, whole, rounding)
-    shares.push(bounds.sub(due, given))
-    given = due
-  }
-
-  shares
-}
-
-test "thirds lose a cent, unless they're taken from running totals" {
+test "each call rounds by itself, so three thirds can lose a cent" {
   expect 3 * percent.mul_div(100, 1, 3, :half_even) == 99
-  expect shares_of(100, [1, 1, 1], :half_even) == [33, 34, 33]
+  expect [1, 2, 3].map(thirds => widest(:reject).mul_div(100, thirds, 3, :half_even))
+    == [33, 67, 100]
 }
 
-test "shares from running totals add up" (amount: Int, parts: List<u32>, rounding: Round) {
-  if parts.all(part => part == 0) { return }  // There's no whole to take a share of.
-  expect shares_of(amount, parts, rounding).sum() == amount
+test "a prorated part is within its amount, and the whole is all of it" (
+  amount: Int,
+  part: Size,
+  rest: Size,
+  rounding: Round,
+) {
+  whole = part + rest
+  if whole == 0 { return }  // There's nothing to take a part of.
+
+  bounds = widest(:reject)
+  expect min(amount, 0) <= bounds.mul_div(amount, part, whole, rounding) <= max(amount, 0)
+  expect bounds.mul_div(amount, whole, whole, rounding) == amount
 }
