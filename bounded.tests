@@ -29,6 +29,13 @@ test "the widest integer types can be converted" {
   expect hour.convert(i128.min_value()) == 4
 }
 
+test "a wide number isn't taken for its low 64 bits" {
+  wide = (i128(1) << 64) + 5
+  expect not percent.has(wide)
+  expect Bounds(0, 100, :clamp).convert(wide) == 100
+  expect Bounds(0, 100, :wrap).convert(wide) == 84
+}
+
 test "a failure says what went wrong" {
   expect "{EmptyRange { low: 5, high: 4 }}" == "the range from 5 to 4 is empty"
   expect "{OutOfRange { value: 101, low: 0, high: 100 }}"
@@ -52,6 +59,14 @@ test "sums and products are bounded" {
   expect percent.sub(3, 4) fails OutOfRange { value: -1, .. }
   expect sample.add(30_000, 30_000) == 32_767 and sample.neg(-32_768) == 32_767
   expect hour.add(11, 3) == 2 and hour.sub(1, 1) == 12 and hour.mul(5, 5) == 1
+}
+
+test "a range can be wholly below 0" {
+  expect Bounds(-12, -1, :reject).add(-1, 1) fails OutOfRange { value: 0, low: -12, high: -1 }
+  expect Bounds(-12, -1, :clamp).add(-1, 1) == -1
+
+  wrapping = Bounds(-12, -1, :wrap)
+  expect wrapping.add(-1, 1) == -12 and wrapping.neg(-5) == -7 and wrapping.mul(-5, -5) == -11
 }
 
 test "an operand isn't bounded before it's used" {

@@ -30,6 +30,13 @@ test "JSON is read in any order, and written in one" {
   expect bounds.add(1, 1) == 7
 }
 
+test "a mode that was set later is the one that's used and saved" {
+  var bounds = Bounds(0, 5, :reject)
+  bounds.mode = :wrap
+  expect bounds.add(3, 3) == 0
+  expect json.encode(bounds) == `{"low":0,"high":5,"mode":"wrap"}`
+}
+
 test "the widest range is saved exactly" {
   saved = `{"low":-9223372036854775808,"high":9223372036854775807,"mode":"clamp"}`
   expect json.decode<Bounds>(saved) == widest(:clamp)
@@ -126,6 +133,11 @@ test "only a strict reader refuses an end of 5.0" {
 }
 
 test "every reader refuses an end of 5.00" { expect_refused(with_high_end("5.00")) }
+
+test "a member that appears twice is refused, even if the two agree" {
+  again = each(`"low":0`, `"high":5`, `"mode":"reject"`)
+  expect_refused(`{"low":0,"high":5,"mode":"reject",` + again + "}")
+}
 
 test "an unknown member is skipped, unless the reader is strict" {
   saved = `{"low":0,"high":5,"mode":"reject","step":1}`

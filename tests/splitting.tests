@@ -86,6 +86,15 @@ test "what the bounds take from a share goes to the leftover" {
   expect by_weights(Bounds(0, 40, :wrap), 101, [1, 5, 6]) == ([8, 1, 10], 82)
 }
 
+test "a refund that's clamped or wrapped has a negative leftover" {
+  expect by_weights(Bounds(-40, 0, :clamp), -101, [1, 5, 6]) == ([-8, -40, -40], -13)
+  expect by_weights(Bounds(-40, 0, :wrap), -101, [1, 5, 6]) == ([-8, -1, -10], -82)
+}
+
+test "an equal split wraps each share after it's given its missing unit" {
+  expect equally(Bounds(1, 12, :wrap), 38, 3) == ([1, 1, 12], 24)
+}
+
 test "the first share that's out of range is rejected, and none is written" {
   var shares = [7, 7, 7]
   expect Bounds(0, 40, :reject).split(101, [1, 5, 6], edit shares) fails OutOfRange {
@@ -99,6 +108,21 @@ test "the first share that's out of range is rejected, and none is written" {
 
 test "the bounds apply even to a true share of 0" {
   expect by_weights(Bounds(5, 40, :clamp), 10, [0, 1]) == ([5, 10], -5)
+}
+
+test "a long list's weights of 0 get nothing, though they come first" {
+  weights = List.filled(597, 0) + [1, 1, 1]
+  expect by_weights(widest(:reject), 100, weights) == (List.filled(597, 0) + [34, 33, 33], 0)
+}
+
+test "a long list's ties go to the earlier shares, and a later one can be rejected" {
+  weights = List.filled(600, 3)
+  expect by_weights(widest(:reject), 1000, weights)
+    == (List.filled(400, 2) + List.filled(200, 1), 0)
+
+  var shares = List.filled(600, 7)
+  expect Bounds(2, 9, :reject).split(1000, weights, edit shares) fails OutOfRange { value: 1, .. }
+  expect shares == List.filled(600, 7)
 }
 
 test "the wrong room is reported before the first negative weight, and that before a total of 0" {

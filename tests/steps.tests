@@ -40,6 +40,11 @@ test "each rule chooses between neighboring multiples, whatever the step's sign"
   }
 }
 
+test "the divisor and the step can both be negative" {
+  expect widest(:reject).mul_div_to_step(1999, 10, -30, -5, :floor) == -670
+  expect widest(:reject).mul_div_to_step(1999, 10, -30, -5, :down) == -665
+}
+
 // The nearest whole numbers to 14.9, 15.1 and 25.1 are ties, though they themselves aren't.
 test "the quotient isn't rounded to a whole number first" {
   nearest = each(Round.half_down, Round.half_up, Round.half_even)
@@ -66,6 +71,12 @@ test "multiples are counted from 0, and then bounded as any result is" {
   expect to_step(Bounds(3, 99, :clamp), 98, 5, :half_up) == 99
   expect to_step(Bounds(3, 99, :wrap), 98, 5, :half_up) == 3
   expect to_step(Bounds(3, 99, each(Mode.all)), 51, 5, :half_up) == 50
+}
+
+test "the nearest quarter of an hour can wrap to midnight" {
+  minutes = Bounds(0, 1439, :wrap)
+  expect to_step(minutes, 1432, 15, :half_up) == 1425
+  expect to_step(minutes, 1433, 15, :half_up) == 0
 }
 
 test "a multiple can be too large for an Int" {
