@@ -14,13 +14,46 @@ data Unchecked is Json, Bytes { low: Int, high: Int, mode: Mode }
 const account = Account { name: "x", limit: Bounds(0, 5, :reject) }
 const mixer = Mixer { ranges: [Bounds(0, 5, :reject), Bounds(-300, -7, :wrap), widest(:clamp)] }
 
-test "an account is saved with its limit, which works when it's read back" {
-  saved = `{"name":"x","limit":{"low":0,"high":5,"mode":"reject"}}`
-  expect json.encode(account) == saved
+// Earlier versions wrote these for `account`, `mixer` and its ranges. Users still have such data,
+// so they must never change. The bytes are in hex.
+const account_json = `{"name":"x","limit":{"low":0,"high":5,"mode":"reject"}}`
+const account_hex = "82df30eeeb4178837c0cd0252084c0f24f0005"
 
-  loaded = json.decode<Account>(saved)
+const ranges_json = `[{"low":0,"high":5,"mode":"reject"},{"low":-300,"high":-7,"mode":"wrap"},`
+  + `{"low":-9223372036854775808,"high":9223372036854775807,"mode":"clamp"}]`
+
+const mixer_hex =
+  "811468a3037c0cd0252084c0f24f0005c07e8b392b0126c092543fffffffffffffff7f1fffffffffffffff7f"
+
+fn from_hex(digits: Str) -> List<u8> { codec.from_hex(digits) else panic("it isn't hex") }
+
+// What's saved, and that it reads back.
+
+test "an account has the JSON that earlier versions wrote, and its limit works when it's read" {
+  expect json.encode(account) == account_json
+
+  loaded = json.decode<Account>(account_json)
   expect loaded == account
   expect loaded.limit.add(3, 3) fails OutOfRange { value: 6, low: 0, high: 5 }
+}
+
+test "a list of bounds has the JSON that earlier versions wrote" {
+  mixer_json = `{"ranges":` + ranges_json + "}"
+  expect json.decode<Mixer>(mixer_json) == mixer
+  expect json.encode(mixer) == mixer_json
+  expect json.decode<List<Bounds>>(ranges_json) == mixer.ranges
+  expect json.encode(mixer.ranges) == ranges_json
+}
+
+test "an account has the bytes that earlier versions wrote" {
+  expect bytes.try_decode<Account>(from_hex(account_hex)) == account
+  expect codec.hex(bytes.encode(account)) == account_hex
+}
+
+test "a list of bounds has the bytes that earlier versions wrote" {
+  expect bytes.try_decode<Mixer>(from_hex(mixer_hex)) == mixer
+  expect codec.hex(bytes.encode(mixer)) == mixer_hex
+  expect bytes.try_decode<List<Bounds>>(bytes.encode(mixer.ranges)) == mixer.ranges
 }
 
 test "JSON is read in any order, and written in one" {
@@ -44,107 +77,6 @@ test "the widest range is saved exactly" {
   expect bytes.try_decode<Bounds>(bytes.encode(widest(:clamp))) == widest(:clamp)
 }
 
-test "a list of bounds has the JSON that 71adba2 wrote" {
-  ranges = `[{"low":0,"high":5,"mode":"reject"},{"low":-300,"high":-7,"mode":"wrap"},`
-    + `{"low":-9223372036854775808,"high":9223372036854775807,"mode":"clamp"}]`
-
-  expect json.decode<Mixer>(`{"ranges":` + ranges + "}") == mixer
-  expect json.encode(mixer) == `{"ranges":` + ranges + "}"
-  expect json.decode<List<Bounds>>(ranges) == mixer.ranges
-  expect json.encode(mixer.ranges) == ranges
-}
-
-fn read_node(text: Str) -> Bounds { json.parse(text).root().decode<Bounds>() }
-fn read_node_strictly(text: Str) -> Bounds { json.parse(text).root().decode_strict<Bounds>() }
-
-// Expects an error from every reader, and when the text is in a record or a list.
-fn expect_refused(limit: Str) {
-  expect json.decode<Bounds>(limit) fails json.Error
-  expect json.try_decode<Bounds>(limit) is none
-  expect json.decode_strict<Bounds>(limit) fails json.Error
-  expect read_node(limit) fails json.Error
-  expect read_node_strictly(limit) fails json.Error
-  expect json.decode<Account>(`{"name":"x","limit":` + limit + "}") fails json.Error
-  expect json.decode<List<Bounds>>("[{json.encode(widest(:clamp))},{limit}]") fails json.Error
-}
-
-test "JSON that holds an empty range is refused" {
-  expect_refused(
-    each(
-      `{"low":9,"high":5,"mode":"reject"}`,
-      `{"mode":"wrap","high":5,"low":6}`,
-      `{"low":9223372036854775807,"high":-9223372036854775808,"mode":"clamp"}`,
-      `{"low":0,"high":5,"mode":"reject","low":9}`,
-    )
-  )
-}
-
-test "an end has to be a whole number that fits in an Int" {
-  expect_refused(
-    each(
-      `{"low":0,"high":9223372036854775808,"mode":"clamp"}`,
-      `{"low":-9223372036854775809,"high":0,"mode":"clamp"}`,
-      `{"low":0,"high":18446744073709551621,"mode":"clamp"}`,  // This would wrap to 5.
-      `{"low":0,"high":5.5,"mode":"clamp"}`,
-      `{"low":0,"high":5.0000000000000000001,"mode":"clamp"}`,  // As a float, this would be 5.
-      `{"low":0,"high":"5","mode":"clamp"}`,
-      `{"low":null,"high":5,"mode":"clamp"}`,
-    )
-  )
-}
-
-test "an unknown mode is refused" {
-  expect_refused(`{"low":0,"high":5,"mode":` + each(`"saturate"`, `"Clamp"`, "0", "null") + "}")
-}
-
-test "nothing that's missing gets a default" {
-  expect_refused(
-    each(`{"low":0,"high":5}`, `{"high":5,"mode":"clamp"}`, `{"low":0,"mode":"clamp"}`, `{}`)
-  )
-}
-
-test "an end may be written as 5.0, but not in a way that a float may have rounded" {
-  expect json.decode<Bounds>(`{"low":0.0,"high":5.0,"mode":"reject"}`) == account.limit
-  expect_refused(`{"low":0,"high":9007199254740993.0,"mode":"wrap"}`)
-  expect_refused(`{"low":0,"high":1e2,"mode":"wrap"}`)
-}
-
-fn expect_read_unless_strict(saved: Str, bounds: Bounds) {
-  expect json.decode<Bounds>(saved) == bounds
-  expect json.try_decode<Bounds>(saved) == bounds
-  expect read_node(saved) == bounds
-}
-
-fn with_high_end(high: Str) -> Text { `{"low":0,"high":` + high + `,"mode":"reject"}` }
-
-test "an end with no point or exponent is safe with every reader" (drawn: Bounds) {
-  bounds = each(Bounds(0, 5, :reject), widest(:clamp), drawn)
-  saved = "\{\"low\":{bounds.low},\"high\":{bounds.high},\"mode\":\"{bounds.mode}\"}"
-  expect_read_unless_strict(saved, bounds)
-  expect json.decode_strict<Bounds>(saved) == bounds
-  expect read_node_strictly(saved) == bounds
-}
-
-test "only a strict reader refuses an end of 5.0" {
-  saved = with_high_end("5.0")
-  expect_read_unless_strict(saved, Bounds(0, 5, :reject))
-  expect json.decode_strict<Bounds>(saved) fails json.Error
-  expect read_node_strictly(saved) fails json.Error
-}
-
-test "every reader refuses an end of 5.00" { expect_refused(with_high_end("5.00")) }
-
-test "a member that appears twice is refused, even if the two agree" {
-  again = each(`"low":0`, `"high":5`, `"mode":"reject"`)
-  expect_refused(`{"low":0,"high":5,"mode":"reject",` + again + "}")
-}
-
-test "an unknown member is skipped, unless the reader is strict" {
-  saved = `{"low":0,"high":5,"mode":"reject","step":1}`
-  expect json.decode<Bounds>(saved) == account.limit
-  expect json.decode_strict<Bounds>(saved) fails json.Error
-}
-
 test "reading accepts just the ranges that can be made" (fields: Unchecked) {
   made: Bounds? = Bounds(fields.low, fields.high, fields.mode) catch _ { none }
   expect json.try_decode<Bounds>(json.encode(fields)) == made
@@ -155,31 +87,107 @@ test "reading accepts just the ranges that can be made" (fields: Unchecked) {
   }
 }
 
-// 71adba2 wrote these bytes for `account` and `mixer`, so they must never change.
-const old_account = "82df30eeeb4178837c0cd0252084c0f24f0005"
+// Which JSON each reader accepts. Two of the five readers are strict, and three are lenient.
 
-const old_mixer =
-  "811468a3037c0cd0252084c0f24f0005c07e8b392b0126c092543fffffffffffffff7f1fffffffffffffff7f"
+fn read_node(text: Str) -> Bounds { json.parse(text).root().decode<Bounds>() }
+fn read_node_strictly(text: Str) -> Bounds { json.parse(text).root().decode_strict<Bounds>() }
 
-fn from_hex(digits: Str) -> List<u8> { codec.from_hex(digits) else panic("it isn't hex") }
-
-test "an account has the bytes that 71adba2 wrote" {
-  expect bytes.try_decode<Account>(from_hex(old_account)) == account
-  expect codec.hex(bytes.encode(account)) == old_account
+fn expect_lenient_readers_give(saved: Str, bounds: Bounds) {
+  expect json.decode<Bounds>(saved) == bounds
+  expect json.try_decode<Bounds>(saved) == bounds
+  expect read_node(saved) == bounds
 }
 
-test "a list of bounds has the bytes that 71adba2 wrote" {
-  expect bytes.try_decode<Mixer>(from_hex(old_mixer)) == mixer
-  expect codec.hex(bytes.encode(mixer)) == old_mixer
-  expect bytes.try_decode<List<Bounds>>(bytes.encode(mixer.ranges)) == mixer.ranges
+fn expect_strict_readers_refuse(saved: Str) {
+  expect json.decode_strict<Bounds>(saved) fails json.Error
+  expect read_node_strictly(saved) fails json.Error
 }
 
-test "bytes that hold an empty range are refused" {
-  expect bytes.try_decode<Account>(from_hex(old_account.replace("0005", "0905"))) is none
-
-  // A list is laid out as a table, which is read in another way.
-  expect bytes.try_decode<Mixer>(from_hex(old_mixer.replace("0005", "0905"))) is none
+fn expect_all_readers_give(saved: Str, bounds: Bounds) {
+  expect_lenient_readers_give(saved, bounds)
+  expect json.decode_strict<Bounds>(saved) == bounds
+  expect read_node_strictly(saved) == bounds
 }
+
+// This also tries the text in a record and in a list.
+fn expect_all_readers_refuse(saved: Str) {
+  expect_strict_readers_refuse(saved)
+  expect json.decode<Bounds>(saved) fails json.Error
+  expect json.try_decode<Bounds>(saved) is none
+  expect read_node(saved) fails json.Error
+  expect json.decode<Account>(`{"name":"x","limit":` + saved + "}") fails json.Error
+  expect json.decode<List<Bounds>>("[{json.encode(widest(:clamp))},{saved}]") fails json.Error
+}
+
+// The JSON of bounds whose ends are spelled in just this way.
+fn spelled(low: Str, high: Str, mode: Mode) -> Text {
+  `{"low":` + low + `,"high":` + high + `,"mode":"` + mode.name + `"}`
+}
+
+test "an end with no point or exponent is safe with every reader" (drawn: Bounds) {
+  bounds = each(Bounds(0, 5, :reject), widest(:clamp), drawn)
+  expect_all_readers_give(spelled("{bounds.low}", "{bounds.high}", bounds.mode), bounds)
+}
+
+test "only a strict reader refuses an end of 5.0" {
+  saved = spelled(each("0", "0.0"), "5.0", :reject)
+  expect_lenient_readers_give(saved, Bounds(0, 5, :reject))
+  expect_strict_readers_refuse(saved)
+}
+
+test "every reader refuses an end of 5.00, an exponent, or one that a float may have rounded" {
+  expect_all_readers_refuse(spelled("0", each("5.00", "1e2", "9007199254740993.0"), each(Mode.all)))
+}
+
+test "an end has to be a whole number that fits in an Int" {
+  (low, high) = each(
+    ("0", "9223372036854775808"),
+    ("-9223372036854775809", "0"),
+    ("0", "18446744073709551621"),  // This would wrap to 5.
+    ("0", "5.5"),
+    ("0", "5.0000000000000000001"),  // As a float, this would be 5.
+    ("0", `"5"`),
+    ("null", "5"),
+  )
+
+  expect_all_readers_refuse(spelled(low, high, :clamp))
+}
+
+test "JSON that holds an empty range is refused" {
+  expect_all_readers_refuse(
+    each(
+      `{"low":9,"high":5,"mode":"reject"}`,
+      `{"mode":"wrap","high":5,"low":6}`,
+      `{"low":9223372036854775807,"high":-9223372036854775808,"mode":"clamp"}`,
+      `{"low":0,"high":5,"mode":"reject","low":9}`,
+    )
+  )
+}
+
+test "an unknown mode is refused" {
+  expect_all_readers_refuse(
+    `{"low":0,"high":5,"mode":` + each(`"saturate"`, `"Clamp"`, "0", "null") + "}"
+  )
+}
+
+test "nothing that's missing gets a default" {
+  expect_all_readers_refuse(
+    each(`{"low":0,"high":5}`, `{"high":5,"mode":"clamp"}`, `{"low":0,"mode":"clamp"}`, `{}`)
+  )
+}
+
+test "a member that appears twice is refused, even if the two agree" {
+  again = each(`"low":0`, `"high":5`, `"mode":"reject"`)
+  expect_all_readers_refuse(`{"low":0,"high":5,"mode":"reject",` + again + "}")
+}
+
+test "an unknown member is skipped, unless the reader is strict" {
+  saved = `{"low":0,"high":5,"mode":"reject","step":1}`
+  expect_lenient_readers_give(saved, Bounds(0, 5, :reject))
+  expect_strict_readers_refuse(saved)
+}
+
+// Bytes that another type wrote.
 
 // Each of these differs from bounds in one field.
 data NoLow is Bytes { high: Int, mode: Mode }
@@ -224,13 +232,29 @@ test "another type's bytes may read as bounds" {
   expect read_as_bounds(OtherMode { low: 0, high: 5, mode: :mode7631 }) == Bounds(0, 5, :reject)
 }
 
+// Bytes that were damaged.
+
+// Changes the ends of a sample's range from 0 to 5. A small number is saved as one byte with that
+// value, so those ends are the digits 0005, which appear nowhere else in either sample.
+fn with_ends_changed(sample_hex: Str, low: u8, high: u8) -> List<u8> {
+  expect sample_hex.count("0005") == 1
+  from_hex(sample_hex.replace("0005", codec.hex([low, high])))
+}
+
+test "bytes that hold an empty range are refused" {
+  expect bytes.try_decode<Account>(with_ends_changed(account_hex, 9, 5)) is none
+
+  // A list is laid out as a table, which is read in another way.
+  expect bytes.try_decode<Mixer>(with_ends_changed(mixer_hex, 9, 5)) is none
+}
+
 test "bytes with one bit flipped may read as other bounds" {
-  expect bytes.try_decode<Account>(from_hex(old_account.replace("0005", "0007")))?.limit
+  expect bytes.try_decode<Account>(with_ends_changed(account_hex, 0, 7))?.limit
     == Bounds(0, 7, :reject)
 }
 
 test "damaged bytes give an error or a range that isn't empty" {
-  saved = from_hex(old_mixer)
+  saved = from_hex(mixer_hex)
   for at in 0..saved.size {
     expect bytes.try_decode<Mixer>(saved[..at]) is none
 
