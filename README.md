@@ -230,13 +230,13 @@ another x86-64 machine, with node 22 for Wasm and JavaScript:
 | Random, up to 2^63 - 1 | 2^63 - 1 | 0.20 s | 0.51 s | 4.0 s |
 | Near ties, built to need every pass | 1 - 2^63 | 0.24 s | 0.74 s | 6.2 s |
 
-That machine's speed varies, and the slowest run of the last row took 8.2 s. bench/near_ties.stet
-measures that row, and bench/million.stet the others. Natively, bench/short.stet measured 0.1 µs for
+That machine's speed varies, and the slowest run of the last row took 8.2 s. slow/near_ties.stet
+measures that row, and test/million.sh the others. Natively, bench/short.stet measured 0.1 µs for
 a split by 3 random 16-bit weights, and 0.7 µs for 20.
 
 ## What's proved
 These hold for every range, mode, rounding rule, operand, step and list of weights. The claims are
-in bounded.stet, splitting.stet, proved.stet and test/no_panics.sh.
+in bounded.stet, splitting.stet, proved.stet and the scripts in test/.
 
 **Bounds and arithmetic**
 - `Bounds(low, high, mode)` gives just those bounds, and fails exactly when `low > high`.
@@ -280,7 +280,7 @@ in bounded.stet, splitting.stet, proved.stet and test/no_panics.sh.
 
 **Every call under Calls**
 - It ends, and never overflows or panics.
-- It doesn't allocate. The compiler checks that here and in the program in test/no_panics.sh, but
+- It doesn't allocate. The compiler checks that here and in the program in test/no_panics_or_allocation.sh, but
   not in a JavaScript build. To have it checked in your program, write `claim never allocates` in
   the function that makes the calls. That also catches the copy that's described under Speed.
 
@@ -293,7 +293,7 @@ check `low <= high` on every read, and fail if it's false.
 
 ## What's only tested
 - The text of each failure, and of bounds.
-- That your program can't make an empty range. test/no_panics.sh expects the compiler to refuse
+- That your program can't make an empty range. test/refused_programs.sh expects the compiler to refuse
   each way of trying.
 - That reading refuses an empty range, a bad end, a missing field, an extra field in bytes, and an
   unknown mode, within the limit that Saving gives for bytes.

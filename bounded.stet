@@ -52,6 +52,9 @@ DivisionByZero is Shown {
   fn text(self) -> Text { "division by zero" }
 }
 
+// List each new public call in `call_each`, in test/no_panics_or_allocation.sh. Nothing else proves
+// that it can't panic or allocate in a user's program.
+
 // The only way for a caller to make bounds. In a constant, an empty range stops the build.
 pub fn Bounds.new(low: Int, high: Int, mode: Mode) -> Bounds fails EmptyRange {
   claim fails == (low > high)

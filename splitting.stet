@@ -17,6 +17,8 @@ NegativeWeight is Shown {
   fn text(self) -> Text { "the weight {@weight} at position {@position} is negative" }
 }
 
+// List each new public call in `call_each`, in test/no_panics_or_allocation.sh.
+
 // Splits an amount in proportion to the weights, and writes one share for each. A share's exact
 // part is rounded toward zero, and the units still missing go to those that lost the largest
 // fractions, or to the earlier of equal ones. The bounds then apply to each share.

@@ -2,13 +2,7 @@
 # Follows README.md as a new user would: adds the package to an empty program, and runs each example
 # there. It also tries each answer in the table of rounding rules. It starts in the package's folder.
 set -eu
-
-package=$PWD
-program=$(mktemp -d)
-trap 'rm -rf "$program"' EXIT
-cd "$program"
-stet new . tool empty
-stet add "$package" local/bounded
+. test/support/new_program.sh
 
 awk '
   /^```/ { is_code = ($0 == "```stet"); count += is_code; next }

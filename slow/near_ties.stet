@@ -1,7 +1,7 @@
 // Times the slowest kind of split that we know. Nearly all the fractions tie, but a few lie on
 // either side at every distance, so the search takes all of its passes, and counts nearly every
 // weight in each. slow/near_ties.sh runs it in each kind of build.
-import ./timing { count, most, timed_split }
+import ../tests/speed/timing { count, most, timed_split }
 
 fn main() {
   usual = (3 << 61) + 123_456_789_123_456_789
