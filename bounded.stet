@@ -9,7 +9,7 @@ import json { Json }
 must not panic
 must terminate
 
-part splitting, proofs/masking, proofs/shares
+part splitting, search, proofs/masking, proofs/search, proofs/shares
 
 // What happens to a result that's outside the range.
 // - `reject`: the call fails with OutOfRange.

@@ -26,53 +26,6 @@ proof fn sum_of_small_numbers(numbers: [Int], limit: Int) {
   claim 0 <= numbers.sum() <= numbers.count(each => each > 0) * limit
 }
 
-spec fn Search.is_in_bucket(self, fraction: Int, width: Int, bucket: Int) -> Bool {
-  @low <= fraction <= @high and width > 0 and (@high - fraction) / width == bucket
-}
-
-// The fractions that reach a bucket are those above it, and those in it.
-proof fn a_bucket_is_next_in_line(search: Search, lost: [Int], width: Int, bucket: Int) {
-  spec top = search.high - bucket * width
-
-  require width > 0, bucket >= 0, top >= search.low
-
-  claim lost.count(each => each > top)
-      + lost.count(each => search.is_in_bucket(each, width, bucket))
-    == lost.count(each => each >= max(top - width + 1, search.low))
-}
-
-// How many passes take a range's span to 0, if each cuts it so many ways.
-spec fn passes_needed(span: Int, ways: Int) -> Int {
-  require ways >= 2
-  decreases span
-  claim result >= 0
-
-  if span <= 0 { 0 } else { 1 + passes_needed(span / ways, ways) }
-}
-
-proof fn narrower_needs_no_more_passes(narrow: Int, wide: Int, ways: Int) {
-  require ways >= 2
-  decreases narrow
-  claim if narrow <= wide { passes_needed(narrow, ways) <= passes_needed(wide, ways) }
-
-  if 0 < narrow <= wide {
-    narrower_needs_no_more_passes(narrow / ways, wide / ways, ways)
-  }
-}
-
-// How many shares a cutoff admits.
-spec fn admitted(lost: [Int], cutoff: Int, ties_end: Int) -> Int {
-  require 0 <= ties_end <= lost.size
-
-  lost.count(each => each > cutoff) + lost[..ties_end].count(each => each == cutoff)
-}
-
-spec fn is_admitted(lost: [Int], cutoff: Int, ties_end: Int, at: Int) -> Bool {
-  require 0 <= at < lost.size
-
-  lost[at] > cutoff or (lost[at] == cutoff and at < ties_end)
-}
-
 // A cutoff that admits one share for each missing unit gives the true shares, and they add up.
 proof fn cutoff_gives_true_shares(amount: Int, weights: [Int], cutoff: Int, ties_end: Int) {
   require can_split(weights), 0 <= ties_end <= weights.size

@@ -1,0 +1,201 @@
+// Finds which shares of a split get the missing units.
+part of bounded
+
+// Which shares get a missing unit: those that lost more than `lost`, and those that lost just that
+// much and come before the position `ties_end`.
+type Cutoff { lost: i128, ties_end: Int }
+
+fn Cutoff.admits(self, lost: i128, at: Int) -> Bool {
+  lost > @lost or (lost == @lost and at < @ties_end)
+}
+
+// There's nowhere to sort the fractions, since a split can't allocate, and can't write in the
+// caller's room until it knows that it will succeed. So this narrows their range, and works them
+// out again in each pass.
+fn find_cutoff(rate: Rate, weights: [Int]) -> Cutoff {
+  require every weight in weights { weight >= 0 }
+  proved require rate.total == weights.sum()
+  spec lost = lost_fractions(rate.amount, weights)
+
+  claim 0 <= result.ties_end <= weights.size
+  claim admitted(lost, result.lost, result.ties_end) == missing_units(rate.amount, weights)
+
+  proof few_units_are_missing(rate.amount, weights)
+  missing = count_missing(rate, weights)
+  prove lost.count(each => each > rate.total - 1) == 0
+  prove missing <= lost.count(each => each >= 0)
+
+  spec ways = if weights.size < long_list_size { 2 } else { bucket_count }
+  spec var passes = 0
+  var search = Search { low: 0, high: rate.total - 1, above_high: 0 }
+  while search.low < search.high and search.above_high < missing {
+    invariant search.has_cutoff(lost, missing)
+    invariant passes + passes_needed(search.high - search.low, ways)
+      <= passes_needed(rate.total - 1, ways)
+    decreases search.high - search.low
+
+    spec span = search.high - search.low
+    search = if weights.size < long_list_size {
+      search.halve(rate, weights, missing)
+    } else {
+      search.narrow_to_bucket(rate, weights, missing)
+    }
+
+    spec passes += 1
+    proof narrower_needs_no_more_passes(search.high - search.low, span / ways, ways)
+  }
+
+  // A pass over a million weights can take half a second in JavaScript, so there have to be few.
+  // README.md promises this limit.
+  prove if 512 <= weights.size <= 1_000_000 { passes <= 7 } by {
+    sum_of_small_numbers(weights, 1 << 63)
+    narrower_needs_no_more_passes(rate.total - 1, (1 << 84) - 1, bucket_count)
+    prove passes_needed((1 << 84) - 1, bucket_count) == 7
+  }
+
+  high = search.high
+  prove missing <= search.above_high + lost.count(each => each == high)
+  var given = search.above_high
+  for at, weight in weights {
+    invariant given == search.above_high + lost[..at].count(each => each == high)
+    invariant given <= missing
+
+    if given >= missing { return Cutoff { lost: high, ties_end: at } }
+    if rate.lost(weight) == high { given += 1 }
+  }
+
+  Cutoff { lost: high, ties_end: weights.size }
+}
+
+// The missing units are what the lost fractions add up to. Their numerators' sum may not fit even
+// in an i128, so each whole unit is carried out as it fills.
+fn count_missing(rate: Rate, weights: [Int]) -> Int {
+  require every weight in weights { weight >= 0 }
+  proved require rate.total == weights.sum()
+  spec lost = lost_fractions(rate.amount, weights)
+
+  claim result == missing_units(rate.amount, weights)
+
+  var units = 0, fraction = i128(0)
+  for at, weight in weights {
+    invariant 0 <= fraction < rate.total and units * rate.total + fraction == lost[..at].sum()
+
+    fraction += rate.lost(weight)
+    if fraction >= rate.total { (units, fraction) = (units + 1, fraction - rate.total) }
+  }
+
+  proof few_units_are_missing(rate.amount, weights)
+  units
+}
+
+// A million weights total less than 2^84, so this many buckets find their cutoff in seven passes.
+// Halving can take 83, which is a minute in JavaScript, where wide numbers are BigInts.
+const bucket_count = 4096
+
+// On a shorter list, clearing and reading the buckets can cost more than the passes that they save.
+const long_list_size = 512
+
+// The cutoff's fraction is from `low` to `high`, and `above_high` shares lost more than that.
+type Search { low: i128, high: i128, above_high: Int }
+  where 0 <= low and high < 1 << 126 and above_high >= 0
+
+// Keeps the half of the range that has the cutoff.
+inline fn Search.halve(self, rate: Rate, weights: [Int], missing: Int) -> Search {
+  require @low < @high, every weight in weights { weight >= 0 }
+  proved require rate.total == weights.sum()
+  spec lost = lost_fractions(rate.amount, weights)
+
+  proved require @has_cutoff(lost, missing)
+  claim result.has_cutoff(lost, missing)
+  claim result.high - result.low <= (@high - @low) / 2
+
+  middle = @low + (@high - @low) / 2
+  above = weights.count(weight => rate.lost(weight) > middle)
+  prove above == lost.count(each => each > middle)
+  if above > missing { return Search { ..self, low: middle + 1 } }
+  Search { low: @low, high: middle, above_high: above }
+}
+
+// Cuts the range into buckets, counts the fractions in each, and keeps the one that has the cutoff.
+// That's trimmed to the least and the greatest fraction, so the search ends once they all tie.
+fn Search.narrow_to_bucket(self, rate: Rate, weights: [Int], missing: Int) -> Search {
+  require @low < @high, @above_high < missing, every weight in weights { weight >= 0 }
+  proved require rate.total == weights.sum()
+  spec lost = lost_fractions(rate.amount, weights)
+
+  proved require @has_cutoff(lost, missing)
+  claim result.has_cutoff(lost, missing)
+  claim result.high - result.low <= (@high - @low) / bucket_count
+
+  // The first bucket has the largest fractions, which are first in line.
+  width = (@high - @low) / bucket_count + 1
+  var counts = [0; bucket_count], least = @high, greatest = @low
+  for at, weight in weights {
+    invariant every bucket in 0..bucket_count {
+      counts[bucket] == lost[..at].count(each => @is_in_bucket(each, width, bucket))
+    }
+
+    invariant @low <= least <= @high and @low <= greatest <= @high
+    invariant every each in lost[..at] {
+      if @low <= each <= @high { least <= each <= greatest }
+    }
+
+    fraction = rate.lost(weight)
+    if @low <= fraction <= @high {
+      counts[Int((@high - fraction) / width)] += 1
+      least = min(least, fraction)
+      greatest = max(greatest, fraction)
+    }
+  }
+
+  // If no earlier bucket has the cutoff, the last one does.
+  var bucket = 0, above = @above_high
+  while bucket < bucket_count - 1 and counts[bucket] < missing - above {
+    invariant 0 <= bucket < bucket_count and 0 <= above < missing
+    invariant @high - bucket * width >= @low
+    invariant above == lost.count(each => each > @high - bucket * width)
+    decreases bucket_count - bucket
+
+    proof a_bucket_is_next_in_line(self, lost, width, bucket)
+    above += counts[bucket]
+    bucket += 1
+  }
+
+  proof a_bucket_is_next_in_line(self, lost, width, bucket)
+  top = @high - bucket * width
+  Search { low: max(top - width + 1, least), high: min(top, greatest), above_high: above }
+}
+
+// The claims above are written in terms of these definitions, which are never compiled.
+
+// How many shares a cutoff admits.
+spec fn admitted(lost: [Int], cutoff: Int, ties_end: Int) -> Int {
+  require 0 <= ties_end <= lost.size
+
+  lost.count(each => each > cutoff) + lost[..ties_end].count(each => each == cutoff)
+}
+
+spec fn is_admitted(lost: [Int], cutoff: Int, ties_end: Int, at: Int) -> Bool {
+  require 0 <= at < lost.size
+
+  lost[at] > cutoff or (lost[at] == cutoff and at < ties_end)
+}
+
+spec fn Search.has_cutoff(self, lost: [Int], missing: Int) -> Bool {
+  @low <= @high
+    and @above_high == lost.count(each => each > @high)
+    and @above_high <= missing <= lost.count(each => each >= @low)
+}
+
+spec fn Search.is_in_bucket(self, fraction: Int, width: Int, bucket: Int) -> Bool {
+  @low <= fraction <= @high and width > 0 and (@high - fraction) / width == bucket
+}
+
+// How many passes take a range's span to 0, if each cuts it so many ways.
+spec fn passes_needed(span: Int, ways: Int) -> Int {
+  require ways >= 2
+  decreases span
+  claim result >= 0
+
+  if span <= 0 { 0 } else { 1 + passes_needed(span / ways, ways) }
+}
