@@ -1,5 +1,16 @@
 // Finds which shares of a split get the missing units.
+//
+// There's nowhere to sort the fractions that they lost, since a split can't allocate, and can't
+// write in the caller's room until it knows that it will succeed. So this searches for a cutoff.
+// Each pass over the weights works their fractions out again, and narrows the range that it's in.
 part of bounded
+
+// A million weights total less than 2^84, so this many buckets find their cutoff in seven passes.
+// Halving can take 83, which is a minute in JavaScript, where wide numbers are BigInts.
+const bucket_count = 4096
+
+// On a shorter list, clearing and reading the buckets can cost more than the passes that they save.
+const long_list_size = 512
 
 // Which shares get a missing unit: those that lost more than `lost`, and those that lost just that
 // much and come before the position `ties_end`.
@@ -9,9 +20,7 @@ fn Cutoff.admits(self, lost: i128, at: Int) -> Bool {
   lost > @lost or (lost == @lost and at < @ties_end)
 }
 
-// There's nowhere to sort the fractions, since a split can't allocate, and can't write in the
-// caller's room until it knows that it will succeed. So this narrows their range, and works them
-// out again in each pass.
+// Returns a cutoff that admits one share for each missing unit.
 fn find_cutoff(rate: Rate, weights: [Int]) -> Cutoff {
   require every weight in weights { weight >= 0 }
   proved require rate.total == weights.sum()
@@ -20,51 +29,9 @@ fn find_cutoff(rate: Rate, weights: [Int]) -> Cutoff {
   claim 0 <= result.ties_end <= weights.size
   claim admitted(lost, result.lost, result.ties_end) == missing_units(rate.amount, weights)
 
-  proof few_units_are_missing(rate.amount, weights)
   missing = count_missing(rate, weights)
-  prove lost.count(each => each > rate.total - 1) == 0
-  prove missing <= lost.count(each => each >= 0)
-
-  spec ways = if weights.size < long_list_size { 2 } else { bucket_count }
-  spec var passes = 0
-  var search = Search { low: 0, high: rate.total - 1, above_high: 0 }
-  while search.low < search.high and search.above_high < missing {
-    invariant search.has_cutoff(lost, missing)
-    invariant passes + passes_needed(search.high - search.low, ways)
-      <= passes_needed(rate.total - 1, ways)
-    decreases search.high - search.low
-
-    spec span = search.high - search.low
-    search = if weights.size < long_list_size {
-      search.halve(rate, weights, missing)
-    } else {
-      search.narrow_to_bucket(rate, weights, missing)
-    }
-
-    spec passes += 1
-    proof narrower_needs_no_more_passes(search.high - search.low, span / ways, ways)
-  }
-
-  // A pass over a million weights can take half a second in JavaScript, so there have to be few.
-  // README.md promises this limit.
-  prove if 512 <= weights.size <= 1_000_000 { passes <= 7 } by {
-    sum_of_small_numbers(weights, 1 << 63)
-    narrower_needs_no_more_passes(rate.total - 1, (1 << 84) - 1, bucket_count)
-    prove passes_needed((1 << 84) - 1, bucket_count) == 7
-  }
-
-  high = search.high
-  prove missing <= search.above_high + lost.count(each => each == high)
-  var given = search.above_high
-  for at, weight in weights {
-    invariant given == search.above_high + lost[..at].count(each => each == high)
-    invariant given <= missing
-
-    if given >= missing { return Cutoff { lost: high, ties_end: at } }
-    if rate.lost(weight) == high { given += 1 }
-  }
-
-  Cutoff { lost: high, ties_end: weights.size }
+  search = run_search(rate, weights, missing)
+  search.settle_ties(rate, weights, missing)
 }
 
 // The missing units are what the lost fractions add up to. Their numerators' sum may not fit even
@@ -88,16 +55,68 @@ fn count_missing(rate: Rate, weights: [Int]) -> Int {
   units
 }
 
-// A million weights total less than 2^84, so this many buckets find their cutoff in seven passes.
-// Halving can take 83, which is a minute in JavaScript, where wide numbers are BigInts.
-const bucket_count = 4096
-
-// On a shorter list, clearing and reading the buckets can cost more than the passes that they save.
-const long_list_size = 512
-
 // The cutoff's fraction is from `low` to `high`, and `above_high` shares lost more than that.
+//
+// `low <= high` is in `has_cutoff`, and mustn't move here. A `where` is a guard, which a user's
+// `must not panic` has to prove without this package's claims, and it takes those to show that a
+// bucket's trimmed ends don't cross. For the same reason, each guard in this file has to follow
+// from the types, the plain `require` lines and the code's own conditions.
 type Search { low: i128, high: i128, above_high: Int }
   where 0 <= low and high < 1 << 126 and above_high >= 0
+
+// Whether `high` will do as the cutoff's fraction, since it's the only one left, or the shares
+// above it take all the missing units.
+inline fn Search.is_done(self, missing: Int) -> Bool { @low >= @high or @above_high >= missing }
+
+// Starts with every fraction that a share could lose, and makes passes until the search is done.
+inline fn run_search(rate: Rate, weights: [Int], missing: Int) -> Search {
+  require every weight in weights { weight >= 0 }
+  proved require rate.total == weights.sum() and missing == missing_units(rate.amount, weights)
+  spec lost = lost_fractions(rate.amount, weights)
+
+  claim result.has_cutoff(lost, missing) and result.is_done(missing)
+
+  var search = Search { low: 0, high: rate.total - 1, above_high: 0 }
+  proof the_whole_range_has_the_cutoff(search, rate.amount, weights)
+
+  spec var passes = 0
+  while not search.is_done(missing) {
+    invariant search.has_cutoff(lost, missing)
+    invariant passes + passes_needed(search.high - search.low, weights.size)
+      <= passes_needed(rate.total - 1, weights.size)
+    decreases search.high - search.low
+
+    search = search.make_pass(rate, weights, missing)
+    spec passes += 1
+  }
+
+  // A pass over a million weights can take half a second in JavaScript, so there have to be few.
+  // README.md promises this limit.
+  prove if 512 <= weights.size <= 1_000_000 { passes <= 7 } by { seven_passes_are_enough(weights) }
+  search
+}
+
+// Narrows the range by one pass over the weights.
+inline fn Search.make_pass(self, rate: Rate, weights: [Int], missing: Int) -> Search {
+  require @low < @high, @above_high < missing, every weight in weights { weight >= 0 }
+  proved require rate.total == weights.sum()
+  spec lost = lost_fractions(rate.amount, weights)
+
+  proved require @has_cutoff(lost, missing)
+  claim result.has_cutoff(lost, missing)
+  claim passes_needed(result.high - result.low, weights.size)
+    < passes_needed(@high - @low, weights.size)
+
+  narrowed = if weights.size < long_list_size {
+    @halve(rate, weights, missing)
+  } else {
+    @narrow_to_bucket(rate, weights, missing)
+  }
+
+  spec piece = (@high - @low) / pieces_per_pass(weights.size)
+  proof narrower_needs_no_more_passes(narrowed.high - narrowed.low, piece, weights.size)
+  narrowed
+}
 
 // Keeps the half of the range that has the cutoff.
 inline fn Search.halve(self, rate: Rate, weights: [Int], missing: Int) -> Search {
@@ -166,6 +185,30 @@ fn Search.narrow_to_bucket(self, rate: Rate, weights: [Int], missing: Int) -> Se
   Search { low: max(top - width + 1, least), high: min(top, greatest), above_high: above }
 }
 
+// The shares that lost more than `high` each get a unit. The rest of the missing units go to the
+// earliest of those that lost just that much.
+inline fn Search.settle_ties(self, rate: Rate, weights: [Int], missing: Int) -> Cutoff {
+  require every weight in weights { weight >= 0 }
+  proved require rate.total == weights.sum()
+  spec lost = lost_fractions(rate.amount, weights)
+
+  proved require @has_cutoff(lost, missing) and @is_done(missing)
+  claim 0 <= result.ties_end <= weights.size
+  claim admitted(lost, result.lost, result.ties_end) == missing
+
+  prove missing <= @above_high + lost.count(each => each == @high)
+  var given = @above_high
+  for at, weight in weights {
+    invariant given == @above_high + lost[..at].count(each => each == @high)
+    invariant given <= missing
+
+    if given >= missing { return Cutoff { lost: @high, ties_end: at } }
+    if rate.lost(weight) == @high { given += 1 }
+  }
+
+  Cutoff { lost: @high, ties_end: weights.size }
+}
+
 // The claims above are written in terms of these definitions, which are never compiled.
 
 // How many shares a cutoff admits.
@@ -181,21 +224,28 @@ spec fn is_admitted(lost: [Int], cutoff: Int, ties_end: Int, at: Int) -> Bool {
   lost[at] > cutoff or (lost[at] == cutoff and at < ties_end)
 }
 
+// Whether the cutoff is still in the range: there are units enough for the shares above it, and
+// shares enough in it for the rest.
 spec fn Search.has_cutoff(self, lost: [Int], missing: Int) -> Bool {
   @low <= @high
     and @above_high == lost.count(each => each > @high)
     and @above_high <= missing <= lost.count(each => each >= @low)
 }
 
+// Buckets are `width` wide, and are counted down from `high`.
 spec fn Search.is_in_bucket(self, fraction: Int, width: Int, bucket: Int) -> Bool {
   @low <= fraction <= @high and width > 0 and (@high - fraction) / width == bucket
 }
 
-// How many passes take a range's span to 0, if each cuts it so many ways.
-spec fn passes_needed(span: Int, ways: Int) -> Int {
-  require ways >= 2
+// How many pieces a pass over `count` weights cuts the range into. It keeps one of them.
+spec fn pieces_per_pass(count: Int) -> Int {
+  if count < long_list_size { 2 } else { bucket_count }
+}
+
+// How many passes over `count` weights are sure to take a range's span to 0.
+spec fn passes_needed(span: Int, count: Int) -> Int {
   decreases span
   claim result >= 0
 
-  if span <= 0 { 0 } else { 1 + passes_needed(span / ways, ways) }
+  if span <= 0 { 0 } else { 1 + passes_needed(span / pieces_per_pass(count), count) }
 }

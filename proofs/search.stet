@@ -1,5 +1,20 @@
-// Why counting fractions in buckets keeps the cutoff, and why the search takes few passes.
+// Why the search starts with the cutoff in its range, why buckets keep it there, and why there are
+// few passes.
 part of bounded
+
+// Every fraction is from 0 to just under the total, and there's a share for each missing unit.
+proof fn the_whole_range_has_the_cutoff(search: Search, amount: Int, weights: [Int]) {
+  require can_split(weights)
+  require search.low == 0, search.high == weights.sum() - 1, search.above_high == 0
+
+  spec lost = lost_fractions(amount, weights)
+
+  claim search.has_cutoff(lost, missing_units(amount, weights))
+
+  few_units_are_missing(amount, weights)
+  prove lost.count(each => each > search.high) == 0
+  prove missing_units(amount, weights) <= lost.count(each => each >= search.low)
+}
 
 // The fractions that reach a bucket are those above it, and those in it.
 proof fn a_bucket_is_next_in_line(search: Search, lost: [Int], width: Int, bucket: Int) {
@@ -12,12 +27,22 @@ proof fn a_bucket_is_next_in_line(search: Search, lost: [Int], width: Int, bucke
     == lost.count(each => each >= max(top - width + 1, search.low))
 }
 
-proof fn narrower_needs_no_more_passes(narrow: Int, wide: Int, ways: Int) {
-  require ways >= 2
+proof fn narrower_needs_no_more_passes(narrow: Int, wide: Int, count: Int) {
   decreases narrow
-  claim if narrow <= wide { passes_needed(narrow, ways) <= passes_needed(wide, ways) }
+  claim if narrow <= wide { passes_needed(narrow, count) <= passes_needed(wide, count) }
 
+  pieces = pieces_per_pass(count)
   if 0 < narrow <= wide {
-    narrower_needs_no_more_passes(narrow / ways, wide / ways, ways)
+    narrower_needs_no_more_passes(narrow / pieces, wide / pieces, count)
   }
+}
+
+// A million weights total less than 2^84, and each pass takes 12 bits off the span.
+proof fn seven_passes_are_enough(weights: [Int]) {
+  require 512 <= weights.size <= 1_000_000, every weight in weights { 0 <= weight < 1 << 63 }
+  claim passes_needed(weights.sum() - 1, weights.size) <= 7
+
+  sum_of_small_numbers(weights, 1 << 63)
+  narrower_needs_no_more_passes(weights.sum() - 1, (1 << 84) - 1, weights.size)
+  prove passes_needed((1 << 84) - 1, weights.size) == 7
 }
