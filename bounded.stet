@@ -132,14 +132,14 @@ pub inline fn Bounds.mul(self, a: Int, b: Int) -> Int fails OutOfRange {
 // Returns a / divisor, rounded by the given rule before it's bounded.
 pub inline fn Bounds.div(self, a: Int, divisor: Int, rounding: Round) -> Int
     fails DivisionByZero | OutOfRange {
-  spec exact = quotient(a, divisor, rounding)
+  spec rounded = quotient(a, divisor, rounding)
 
   claim if divisor == 0 { fails DivisionByZero }
   claim if divisor != 0 {
-    if @rejects(exact) { fails OutOfRange } else { succeeds and result == @bound(exact) }
+    if @rejects(rounded) { fails OutOfRange } else { succeeds and result == @bound(rounded) }
   }
 
-  claim if fails OutOfRange(e) { divisor != 0 and e.reports(self, exact) }
+  claim if fails OutOfRange(e) { divisor != 0 and e.reports(self, rounded) }
   claim never allocates
 
   @mul_div(a, 1, divisor, rounding)
@@ -149,14 +149,14 @@ pub inline fn Bounds.div(self, a: Int, divisor: Int, rounding: Round) -> Int
 // rounded once, before it's bounded.
 pub inline fn Bounds.mul_div(self, a: Int, b: Int, divisor: Int, rounding: Round) -> Int
     fails DivisionByZero | OutOfRange {
-  spec exact = quotient(a * b, divisor, rounding)
+  spec rounded = quotient(a * b, divisor, rounding)
 
   claim if divisor == 0 { fails DivisionByZero }
   claim if divisor != 0 {
-    if @rejects(exact) { fails OutOfRange } else { succeeds and result == @bound(exact) }
+    if @rejects(rounded) { fails OutOfRange } else { succeeds and result == @bound(rounded) }
   }
 
-  claim if fails OutOfRange(e) { divisor != 0 and e.reports(self, exact) }
+  claim if fails OutOfRange(e) { divisor != 0 and e.reports(self, rounded) }
   claim never allocates
 
   if divisor == 0 { fail DivisionByZero {} }
@@ -174,14 +174,14 @@ pub inline fn Bounds.mul_div_to_step(
   step: Int,
   rounding: Round,
 ) -> Int fails DivisionByZero | OutOfRange {
-  spec exact = multiple(a * b, divisor, step, rounding)
+  spec rounded = multiple(a * b, divisor, step, rounding)
 
   claim if divisor == 0 or step == 0 { fails DivisionByZero }
   claim if divisor != 0 and step != 0 {
-    if @rejects(exact) { fails OutOfRange } else { succeeds and result == @bound(exact) }
+    if @rejects(rounded) { fails OutOfRange } else { succeeds and result == @bound(rounded) }
   }
 
-  claim if fails OutOfRange(e) { divisor != 0 and step != 0 and e.reports(self, exact) }
+  claim if fails OutOfRange(e) { divisor != 0 and step != 0 and e.reports(self, rounded) }
   claim never allocates
 
   if divisor == 0 or step == 0 { fail DivisionByZero {} }

@@ -5,26 +5,29 @@ import json
 import ./bounded { Bounds, DivisionByZero, OutOfRange, can_split, multiple, quotient, true_share }
 
 // No result is outside the range.
-pub proof fn results_are_in_range(bounds: Bounds, exact: Int) {
-  claim bounds.rejects(exact) or bounds.low <= bounds.bound(exact) <= bounds.high
+pub proof fn results_are_in_range(bounds: Bounds, true_result: Int) {
+  claim bounds.rejects(true_result) or bounds.low <= bounds.bound(true_result) <= bounds.high
 }
 
 // A result that fits is returned as it is, whatever the mode.
-pub proof fn modes_agree_when_it_fits(bounds: Bounds, exact: Int) {
-  require bounds.low <= exact <= bounds.high
-  claim not bounds.rejects(exact) and bounds.bound(exact) == exact
+pub proof fn modes_agree_when_it_fits(bounds: Bounds, true_result: Int) {
+  require bounds.low <= true_result <= bounds.high
+  claim not bounds.rejects(true_result) and bounds.bound(true_result) == true_result
 }
 
 // Rejecting never passes off another number as the true result, and no other mode refuses one.
-pub proof fn only_rejecting_refuses(bounds: Bounds, exact: Int) {
-  claim if bounds.mode == :reject { bounds.rejects(exact) or bounds.bound(exact) == exact }
-  claim if bounds.mode != :reject { not bounds.rejects(exact) }
+pub proof fn only_rejecting_refuses(bounds: Bounds, true_result: Int) {
+  claim if bounds.mode == :reject {
+    bounds.rejects(true_result) or bounds.bound(true_result) == true_result
+  }
+
+  claim if bounds.mode != :reject { not bounds.rejects(true_result) }
 }
 
 // No number in the range is nearer to the true result than the clamped one.
-pub proof fn clamping_gives_the_nearest(bounds: Bounds, exact: Int, other: Int) {
+pub proof fn clamping_gives_the_nearest(bounds: Bounds, true_result: Int, other: Int) {
   require bounds.mode == :clamp, bounds.low <= other <= bounds.high
-  claim distance(bounds.bound(exact), exact) <= distance(other, exact)
+  claim distance(bounds.bound(true_result), true_result) <= distance(other, true_result)
 }
 
 // Going round the range any whole number of times ends where it began.
@@ -63,8 +66,8 @@ pub proof fn only_the_fraction_matters(dividend: Int, divisor: Int, rounding: Ro
   claim quotient(dividend, divisor, rounding) == quotient(-dividend, -divisor, rounding)
 }
 
-// Taking a share of an amount never fails, and never gives more than the amount or the wrong sign.
-pub proof fn a_share_is_within_its_amount(
+// Prorating by `mul_div` never fails, and never gives more than the amount or the wrong sign.
+pub proof fn prorating_stays_within_the_amount(
   bounds: Bounds,
   amount: Int,
   part: Int,
@@ -72,8 +75,8 @@ pub proof fn a_share_is_within_its_amount(
   rounding: Round,
 ) {
   require bounds.has(0), bounds.has(amount), 0 <= part <= whole, whole > 0
-  claim bounds.mul_div(amount, part, whole, rounding) returns share
-    and min(amount, 0) <= share <= max(amount, 0)
+  claim bounds.mul_div(amount, part, whole, rounding) returns prorated
+    and min(amount, 0) <= prorated <= max(amount, 0)
 
   // The prover finds this by itself, but takes many times as long.
   rounding_stays_between(amount * part, whole, rounding, min(amount, 0), max(amount, 0))
@@ -264,33 +267,33 @@ pub type Formula =
   | negation(Formula)
   | product(Formula, Formula)
 
-// Wrapping at every step gives the same answer as wrapping once at the end. A number is passed as
+// Wrapping at each call gives the same answer as wrapping once at the end. A number is passed as
 // it is, since an operand needn't be in the range.
-pub fn wrap_every_step(bounds: Bounds, formula: Formula) -> Int {
+pub fn wrap_at_each_call(bounds: Bounds, formula: Formula) -> Int {
   require bounds.mode == :wrap
   claim succeeds
     and result == if formula is :number(n) { n } else { bounds.wrapped(true_value(formula)) }
 
   match formula {
     :number(n) => n
-    :conversion(a) => bounds.convert(wrap_every_step(bounds, a))
+    :conversion(a) => bounds.convert(wrap_at_each_call(bounds, a))
     :sum(a, b) => {
-      (x, y) = (wrap_every_step(bounds, a), wrap_every_step(bounds, b))
+      (x, y) = (wrap_at_each_call(bounds, a), wrap_at_each_call(bounds, b))
       proof wrapping_early_changes_nothing(bounds, true_value(a), true_value(b), x, y)
       bounds.add(x, y)
     }
     :difference(a, b) => {
-      (x, y) = (wrap_every_step(bounds, a), wrap_every_step(bounds, b))
+      (x, y) = (wrap_at_each_call(bounds, a), wrap_at_each_call(bounds, b))
       proof wrapping_early_changes_nothing(bounds, true_value(a), true_value(b), x, y)
       bounds.sub(x, y)
     }
     :negation(a) => {
-      x = wrap_every_step(bounds, a)
+      x = wrap_at_each_call(bounds, a)
       proof wrapping_early_changes_nothing(bounds, true_value(a), 0, x, 0)
       bounds.neg(x)
     }
     :product(a, b) => {
-      (x, y) = (wrap_every_step(bounds, a), wrap_every_step(bounds, b))
+      (x, y) = (wrap_at_each_call(bounds, a), wrap_at_each_call(bounds, b))
       proof wrapping_early_changes_nothing(bounds, true_value(a), true_value(b), x, y)
       bounds.mul(x, y)
     }
@@ -339,10 +342,10 @@ proof fn whole_turns_apart(bounds: Bounds, a: Int, b: Int, turns: Int) {
 }
 
 // How many turns wrapping takes off a number.
-spec fn turns_in(bounds: Bounds, exact: Int) -> Int {
-  claim exact == bounds.wrapped(exact) + result * size(bounds)
+spec fn turns_in(bounds: Bounds, true_result: Int) -> Int {
+  claim true_result == bounds.wrapped(true_result) + result * size(bounds)
 
-  (exact - bounds.low).floor_div(size(bounds))
+  (true_result - bounds.low).floor_div(size(bounds))
 }
 
 spec fn size(bounds: Bounds) -> Int { bounds.high - bounds.low + 1 }

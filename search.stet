@@ -12,12 +12,12 @@ const bucket_count = 4096
 // On a shorter list, clearing and reading the buckets can cost more than the passes that they save.
 const long_list_size = 512
 
-// Which shares get a missing unit: those that lost more than `lost`, and those that lost just that
-// much and come before the position `ties_end`.
-type Cutoff { lost: i128, ties_end: Int }
+// Which shares get a missing unit: those that lost more than `threshold`, and those that lost just
+// that much and come before the position `ties_end`.
+type Cutoff { threshold: i128, ties_end: Int }
 
-fn Cutoff.admits(self, lost: i128, at: Int) -> Bool {
-  lost > @lost or (lost == @lost and at < @ties_end)
+fn Cutoff.admits(self, fraction: i128, at: Int) -> Bool {
+  fraction > @threshold or (fraction == @threshold and at < @ties_end)
 }
 
 // Returns a cutoff that admits one share for each missing unit.
@@ -27,7 +27,7 @@ fn find_cutoff(rate: Rate, weights: [Int]) -> Cutoff {
   spec lost = lost_fractions(rate.amount, weights)
 
   claim 0 <= result.ties_end <= weights.size
-  claim admitted(lost, result.lost, result.ties_end) == missing_units(rate.amount, weights)
+  claim admitted(lost, result.threshold, result.ties_end) == missing_units(rate.amount, weights)
 
   missing = count_missing(rate, weights)
   search = run_search(rate, weights, missing)
@@ -43,19 +43,19 @@ fn count_missing(rate: Rate, weights: [Int]) -> Int {
 
   claim result == missing_units(rate.amount, weights)
 
-  var units = 0, fraction = i128(0)
+  var units = 0, rest = i128(0)
   for at, weight in weights {
-    invariant 0 <= fraction < rate.total and units * rate.total + fraction == lost[..at].sum()
+    invariant 0 <= rest < rate.total and units * rate.total + rest == lost[..at].sum()
 
-    fraction += rate.lost(weight)
-    if fraction >= rate.total { (units, fraction) = (units + 1, fraction - rate.total) }
+    rest += rate.fraction(weight)
+    if rest >= rate.total { (units, rest) = (units + 1, rest - rate.total) }
   }
 
   proof few_units_are_missing(rate.amount, weights)
   units
 }
 
-// The cutoff's fraction is from `low` to `high`, and `above_high` shares lost more than that.
+// The threshold is from `low` to `high`, and `above_high` shares lost more than `high`.
 //
 // `low <= high` is in `has_cutoff`, and mustn't move here. A `where` is a guard, which a user's
 // `must not panic` has to prove without this package's claims, and it takes those to show that a
@@ -64,8 +64,8 @@ fn count_missing(rate: Rate, weights: [Int]) -> Int {
 type Search { low: i128, high: i128, above_high: Int }
   where 0 <= low and high < 1 << 126 and above_high >= 0
 
-// Whether `high` will do as the cutoff's fraction, since it's the only one left, or the shares
-// above it take all the missing units.
+// Whether `high` will do as the threshold, since it's the only one left, or the shares above it
+// take all the missing units.
 inline fn Search.is_done(self, missing: Int) -> Bool { @low >= @high or @above_high >= missing }
 
 // Starts with every fraction that a share could lose, and makes passes until the search is done.
@@ -129,7 +129,7 @@ inline fn Search.halve(self, rate: Rate, weights: [Int], missing: Int) -> Search
   claim result.high - result.low <= (@high - @low) / 2
 
   middle = @low + (@high - @low) / 2
-  above = weights.count(weight => rate.lost(weight) > middle)
+  above = weights.count(weight => rate.fraction(weight) > middle)
   prove above == lost.count(each => each > middle)
   if above > missing { return Search { ..self, low: middle + 1 } }
   Search { low: @low, high: middle, above_high: above }
@@ -159,7 +159,7 @@ fn Search.narrow_to_bucket(self, rate: Rate, weights: [Int], missing: Int) -> Se
       if @low <= each <= @high { least <= each <= greatest }
     }
 
-    fraction = rate.lost(weight)
+    fraction = rate.fraction(weight)
     if @low <= fraction <= @high {
       counts[Int((@high - fraction) / width)] += 1
       least = min(least, fraction)
@@ -194,7 +194,7 @@ inline fn Search.settle_ties(self, rate: Rate, weights: [Int], missing: Int) -> 
 
   proved require @has_cutoff(lost, missing) and @is_done(missing)
   claim 0 <= result.ties_end <= weights.size
-  claim admitted(lost, result.lost, result.ties_end) == missing
+  claim admitted(lost, result.threshold, result.ties_end) == missing
 
   prove missing <= @above_high + lost.count(each => each == @high)
   var given = @above_high
@@ -202,26 +202,26 @@ inline fn Search.settle_ties(self, rate: Rate, weights: [Int], missing: Int) -> 
     invariant given == @above_high + lost[..at].count(each => each == @high)
     invariant given <= missing
 
-    if given >= missing { return Cutoff { lost: @high, ties_end: at } }
-    if rate.lost(weight) == @high { given += 1 }
+    if given >= missing { return Cutoff { threshold: @high, ties_end: at } }
+    if rate.fraction(weight) == @high { given += 1 }
   }
 
-  Cutoff { lost: @high, ties_end: weights.size }
+  Cutoff { threshold: @high, ties_end: weights.size }
 }
 
 // The claims above are written in terms of these definitions, which are never compiled.
 
 // How many shares a cutoff admits.
-spec fn admitted(lost: [Int], cutoff: Int, ties_end: Int) -> Int {
+spec fn admitted(lost: [Int], threshold: Int, ties_end: Int) -> Int {
   require 0 <= ties_end <= lost.size
 
-  lost.count(each => each > cutoff) + lost[..ties_end].count(each => each == cutoff)
+  lost.count(each => each > threshold) + lost[..ties_end].count(each => each == threshold)
 }
 
-spec fn is_admitted(lost: [Int], cutoff: Int, ties_end: Int, at: Int) -> Bool {
+spec fn is_admitted(lost: [Int], threshold: Int, ties_end: Int, at: Int) -> Bool {
   require 0 <= at < lost.size
 
-  lost[at] > cutoff or (lost[at] == cutoff and at < ties_end)
+  lost[at] > threshold or (lost[at] == threshold and at < ties_end)
 }
 
 // Whether the cutoff is still in the range: there are units enough for the shares above it, and

@@ -28,7 +28,7 @@ NegativeWeight is Shown {
 pub fn Bounds.split(self, amount: Int, weights: [Int], edit shares: [Int]) -> i128
     fails SizeMismatch | NegativeWeight | DivisionByZero | OutOfRange {
   spec has_room = (old shares).size == weights.size
-  spec exact = true_shares(amount, weights)
+  spec unbounded = true_shares(amount, weights)
 
   claim if not has_room {
     fails SizeMismatch
@@ -36,7 +36,7 @@ pub fn Bounds.split(self, amount: Int, weights: [Int], edit shares: [Int]) -> i1
     fails NegativeWeight
   } else if weights.sum() == 0 {
     fails DivisionByZero
-  } else if @rejects_any(exact) {
+  } else if @rejects_any(unbounded) {
     fails OutOfRange
   } else {
     succeeds
@@ -44,11 +44,11 @@ pub fn Bounds.split(self, amount: Int, weights: [Int], edit shares: [Int]) -> i1
 
   claim if fails SizeMismatch(e) { e.room == shares.size and e.weights == weights.size }
   claim if fails NegativeWeight(e) { e.reports_first(weights) }
-  claim if fails OutOfRange(e) { e.reports_first(self, exact) }
+  claim if fails OutOfRange(e) { e.reports_first(self, unbounded) }
   claim if fails { shares == old shares }
-  claim if succeeds { @bounds_each(exact, shares) }
+  claim if succeeds { @bounds_each(unbounded, shares) }
   claim if succeeds { shares.sum() + result == amount }
-  claim if succeeds and every share in exact { @low <= share <= @high } { result == 0 }
+  claim if succeeds and every share in unbounded { @low <= share <= @high } { result == 0 }
   claim never allocates
 
   if shares.size != weights.size {
@@ -64,10 +64,10 @@ pub fn Bounds.split(self, amount: Int, weights: [Int], edit shares: [Int]) -> i1
 
   rate = Rate { amount: u64(i128(amount).abs()), total }
   cutoff = find_cutoff(rate, weights)
-  proof cutoff_gives_true_shares(amount, weights, cutoff.lost, cutoff.ties_end)
-  @fill(edit shares, amount, proof_only(exact), at => {
+  proof cutoff_gives_true_shares(amount, weights, cutoff.threshold, cutoff.ties_end)
+  @fill(edit shares, amount, proof_only(unbounded), at => {
     part = rate.part(weights[at])
-    (part.whole + Int(cutoff.admits(part.lost, at))) * amount.sign()
+    (part.whole + Int(cutoff.admits(part.fraction, at))) * amount.sign()
   })
 }
 
@@ -76,21 +76,21 @@ pub fn Bounds.split(self, amount: Int, weights: [Int], edit shares: [Int]) -> i1
 // was.
 pub fn Bounds.split_equally(self, amount: Int, edit shares: [Int]) -> i128
     fails DivisionByZero | OutOfRange {
-  spec exact = true_shares(amount, ones((old shares).size))
+  spec unbounded = true_shares(amount, ones((old shares).size))
 
   claim if shares.size == 0 {
     fails DivisionByZero
-  } else if @rejects_any(exact) {
+  } else if @rejects_any(unbounded) {
     fails OutOfRange
   } else {
     succeeds
   }
 
-  claim if fails OutOfRange(e) { e.reports_first(self, exact) }
+  claim if fails OutOfRange(e) { e.reports_first(self, unbounded) }
   claim if fails { shares == old shares }
-  claim if succeeds { @bounds_each(exact, shares) }
+  claim if succeeds { @bounds_each(unbounded, shares) }
   claim if succeeds { shares.sum() + result == amount }
-  claim if succeeds and every share in exact { @low <= share <= @high } { result == 0 }
+  claim if succeeds and every share in unbounded { @low <= share <= @high } { result == 0 }
   claim never allocates
 
   if shares.is_empty() { fail DivisionByZero {} }
@@ -102,7 +102,7 @@ pub fn Bounds.split_equally(self, amount: Int, edit shares: [Int]) -> i128
   @fill(
     edit shares,
     amount,
-    proof_only(exact),
+    proof_only(unbounded),
     at => i128(whole) + if at < missing { amount.sign() } else { 0 },
   )
 }
@@ -112,24 +112,24 @@ fn Bounds.fill(
   self,
   edit shares: [Int],
   amount: Int,
-  exact: ProofOnly<List<Int>>,
+  unbounded: ProofOnly<List<Int>>,
   share_at: fn(Int) -> i128,
 ) -> i128 fails OutOfRange {
-  proved require exact.size == shares.size and exact.sum() == amount
-  proved require every at in 0..shares.size { share_at(at) == exact[at] }
+  proved require unbounded.size == shares.size and unbounded.sum() == amount
+  proved require every at in 0..shares.size { share_at(at) == unbounded[at] }
 
-  claim fails == @rejects_any(exact)
-  claim if fails OutOfRange(e) { e.reports_first(self, exact) and shares == old shares }
+  claim fails == @rejects_any(unbounded)
+  claim if fails OutOfRange(e) { e.reports_first(self, unbounded) and shares == old shares }
   claim if succeeds {
-    @bounds_each(exact, shares) and shares.sum() + result == amount
+    @bounds_each(unbounded, shares) and shares.sum() + result == amount
   }
 
-  claim if succeeds and every share in exact { @low <= share <= @high } { result == 0 }
+  claim if succeeds and every share in unbounded { @low <= share <= @high } { result == 0 }
 
   // Any rejection has to come before the first share is written.
   if @mode == :reject {
     for at in 0..shares.size {
-      invariant every done in 0..at { not @rejects(exact[done]) }
+      invariant every done in 0..at { not @rejects(unbounded[done]) }
 
       _ = @convert(share_at(at))
     }
@@ -137,7 +137,7 @@ fn Bounds.fill(
 
   var leftover = i128(amount)
   for at in 0..shares.size {
-    invariant every done in 0..at { shares[done] == @bound(exact[done]) }
+    invariant every done in 0..at { shares[done] == @bound(unbounded[done]) }
 
     // The shares so far and the leftover always add up to the amount.
     invariant leftover == amount - shares[..at].sum()
@@ -146,27 +146,27 @@ fn Bounds.fill(
     leftover -= shares[at]
   }
 
-  prove if every share in exact { @low <= share <= @high } { shares == exact }
+  prove if every share in unbounded { @low <= share <= @high } { shares == unbounded }
   leftover
 }
 
 // The size of an amount, and the total of the weights that it's spread over.
 type Rate { amount: u64, total: i128 } where amount <= 1 << 63 and 0 < total < 1 << 126
 
-// An exact part, which is `whole` units and a fraction, `lost` over the total of the weights.
-type Part { whole: i128, lost: i128 }
+// An exact part, which is `whole` units and `fraction` over the total of the weights.
+type Part { whole: i128, fraction: i128 }
 
 fn Rate.part(self, weight: Int) -> Part {
   require weight >= 0
   claim result.whole == whole_units(@amount, weight, @total)
-  claim result.lost == lost_fraction(@amount, weight, @total)
+  claim result.fraction == lost_fraction(@amount, weight, @total)
 
   product = i128(@amount) * u64(weight)
-  Part { whole: product / @total, lost: product % @total }
+  Part { whole: product / @total, fraction: product % @total }
 }
 
-// The same as a part's `lost`. The search asks for nothing else, and this saves it a division.
-fn Rate.lost(self, weight: Int) -> i128 {
+// The same as a part's `fraction`. The search needs nothing else, and this saves it a division.
+fn Rate.fraction(self, weight: Int) -> i128 {
   require weight >= 0
   claim result == lost_fraction(@amount, weight, @total)
 
@@ -174,6 +174,9 @@ fn Rate.lost(self, weight: Int) -> i128 {
 }
 
 // The claims above are written in terms of these definitions, which are never compiled.
+//
+// A user's claims can pass arguments by label, so these parameters' names are public too. That's
+// why three of them still call the unbounded true shares `exact`, though those have been rounded.
 
 // Whether there's something to split by, and no weight is negative.
 pub spec fn can_split(weights: [Int]) -> Bool {
@@ -207,6 +210,7 @@ pub spec fn lost_fraction(amount: Int, weight: Int, total: Int) -> Int {
   amount * weight - whole_units(amount, weight, total) * total
 }
 
+// The fraction that each share lost. This list is the only thing that we name `lost`.
 pub spec fn lost_fractions(amount: Int, weights: [Int]) -> [Int] {
   weights.map(weight => lost_fraction(amount, weight, weights.sum()))
 }

@@ -27,45 +27,46 @@ proof fn sum_of_small_numbers(numbers: [Int], limit: Int) {
 }
 
 // A cutoff that admits one share for each missing unit gives the true shares, and they add up.
-proof fn cutoff_gives_true_shares(amount: Int, weights: [Int], cutoff: Int, ties_end: Int) {
+proof fn cutoff_gives_true_shares(amount: Int, weights: [Int], threshold: Int, ties_end: Int) {
   require can_split(weights), 0 <= ties_end <= weights.size
 
   spec twin = max(amount, -amount)
   spec lost = lost_fractions(twin, weights)
-  spec exact = true_shares(amount, weights)
+  spec unbounded = true_shares(amount, weights)
 
-  require admitted(lost, cutoff, ties_end) == missing_units(twin, weights)
+  require admitted(lost, threshold, ties_end) == missing_units(twin, weights)
 
   claim every at in 0..weights.size {
-    exact[at] == signed_like(
+    unbounded[at] == signed_like(
       amount,
-      whole_units(twin, weights[at], weights.sum()) + Int(is_admitted(lost, cutoff, ties_end, at)),
+      whole_units(twin, weights[at], weights.sum())
+        + Int(is_admitted(lost, threshold, ties_end, at)),
     )
   }
 
-  claim exact.sum() == amount
+  claim unbounded.sum() == amount
 
   prove every at in 0..lost.size {
-    is_admitted(lost, cutoff, ties_end, at)
+    is_admitted(lost, threshold, ties_end, at)
       == (place_in_line(lost, at) < missing_units(twin, weights))
   } by {
-    cutoff_follows_the_line(lost, cutoff, ties_end, at)
+    cutoff_follows_the_line(lost, threshold, ties_end, at)
   }
 
   wholes = weights.map(weight => whole_units(twin, weight, weights.sum()))
-  first_shares_add_up(amount, exact, wholes, lost, cutoff, ties_end, weights.size)
+  first_shares_add_up(amount, unbounded, wholes, lost, threshold, ties_end, weights.size)
 }
 
 // The shares that a cutoff admits are the first ones in line.
-proof fn cutoff_follows_the_line(lost: [Int], cutoff: Int, ties_end: Int, at: Int) {
+proof fn cutoff_follows_the_line(lost: [Int], threshold: Int, ties_end: Int, at: Int) {
   require 0 <= ties_end <= lost.size, 0 <= at < lost.size
-  claim is_admitted(lost, cutoff, ties_end, at)
-    == (place_in_line(lost, at) < admitted(lost, cutoff, ties_end))
+  claim is_admitted(lost, threshold, ties_end, at)
+    == (place_in_line(lost, at) < admitted(lost, threshold, ties_end))
 
-  if lost[at] > cutoff {
-    larger_losses_come_first(lost, lost[at], cutoff)
-  } else if lost[at] < cutoff {
-    larger_losses_come_first(lost, cutoff, lost[at])
+  if lost[at] > threshold {
+    larger_losses_come_first(lost, lost[at], threshold)
+  } else if lost[at] < threshold {
+    larger_losses_come_first(lost, threshold, lost[at])
   }
 }
 
@@ -77,31 +78,32 @@ proof fn larger_losses_come_first(lost: [Int], larger: Int, smaller: Int) {
 
 proof fn first_shares_add_up(
   amount: Int,
-  exact: [Int],
+  unbounded: [Int],
   wholes: [Int],
   lost: [Int],
-  cutoff: Int,
+  threshold: Int,
   ties_end: Int,
   count: Int,
 ) {
-  require exact.size == lost.size,
+  require unbounded.size == lost.size,
     wholes.size == lost.size,
     0 <= count <= lost.size,
     0 <= ties_end <= lost.size
   require every at in 0..lost.size {
-    exact[at] == signed_like(amount, wholes[at] + Int(is_admitted(lost, cutoff, ties_end, at)))
+    unbounded[at]
+      == signed_like(amount, wholes[at] + Int(is_admitted(lost, threshold, ties_end, at)))
   }
 
   decreases count
-  claim exact[..count].sum() == signed_like(
+  claim unbounded[..count].sum() == signed_like(
     amount,
     wholes[..count].sum()
-      + lost[..count].count(each => each > cutoff)
-      + lost[..min(count, ties_end)].count(each => each == cutoff),
+      + lost[..count].count(each => each > threshold)
+      + lost[..min(count, ties_end)].count(each => each == threshold),
   )
 
   if count > 0 {
-    first_shares_add_up(amount, exact, wholes, lost, cutoff, ties_end, count - 1)
+    first_shares_add_up(amount, unbounded, wholes, lost, threshold, ties_end, count - 1)
   }
 }
 
@@ -125,14 +127,17 @@ internal proof fn the_line_is_in_order(lost: [Int], first: Int, second: Int) {
   cutoff_follows_the_line(lost, lost[second], second, first)
 }
 
-// With equal weights every share loses the same fraction, which is then the cutoff.
+// With equal weights every share loses the same fraction, which is then the cutoff's threshold.
 proof fn equal_weights_tie(amount: Int, count: Int, whole: Int, missing: Int) {
   require 0 <= missing < count, max(amount, -amount) == signed_like(amount, whole) * count + missing
 
-  spec exact = true_shares(amount, ones(count))
+  spec unbounded = true_shares(amount, ones(count))
 
-  claim every at in 0..count { exact[at] == whole + signed_like(amount, Int(at < missing)) }
-  claim exact.sum() == amount
+  claim every at in 0..count {
+    unbounded[at] == whole + signed_like(amount, Int(at < missing))
+  }
+
+  claim unbounded.sum() == amount
 
   twin = max(amount, -amount)
   weights = ones(count)
