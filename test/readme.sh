@@ -1,13 +1,19 @@
 #!/bin/sh
 # Follows README.md as a new user would: adds the package to an empty program, and runs each example
-# there. It also tries each answer in the table of rounding rules. It starts in the package's folder.
+# there. It also tries each answer in the table of rounding rules.
 set -eu
 . test/support/new_program.sh
 
+# The first example is a program, whose output is the block of text. The others are tests.
 awk '
-  /^```/ { is_code = ($0 == "```stet"); count += is_code; next }
-  is_code { print > ("src/example_" count ".stet") }
+  $0 == "```stet" { file = count++ ? "src/example_" count ".stet" : "src/main.stet"; next }
+  $0 == "```text" { file = "expected.txt"; next }
+  /^```/ { file = ""; next }
+  file { print > file }
 ' "$package/README.md"
+
+stet run > printed.txt
+diff expected.txt printed.txt
 
 # The table's heading has the divisions, such as "5 / 2", and each row has one rule's answers.
 awk -F ' *[|] *' '

@@ -106,6 +106,13 @@ test "the first share that's out of range is rejected, and none is written" {
   expect shares == [7, 7, 7]
 }
 
+test "a negative weight is reported even if the total is positive" {
+  expect by_weights(widest(:reject), 101, [1, -5, 6]) fails NegativeWeight {
+    weight: -5,
+    position: 1,
+  }
+}
+
 test "the bounds apply even to a true share of 0" {
   expect by_weights(Bounds(5, 40, :clamp), 10, [0, 1]) == ([5, 10], -5)
 }
