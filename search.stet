@@ -76,11 +76,11 @@ inline fn run_search(rate: Rate, weights: [Int], missing: Int) -> Search {
 
   claim result.has_cutoff(lost, missing) and result.is_done(missing)
 
+  proof few_units_are_missing(rate.amount, weights)
   var search = Search { low: 0, high: rate.total - 1, above_high: 0 }
-  proof the_whole_range_has_the_cutoff(search, rate.amount, weights)
-
   spec var passes = 0
   while not search.is_done(missing) {
+    // Each pass keeps the cutoff in the range, and leaves fewer passes to make.
     invariant search.has_cutoff(lost, missing)
     invariant passes + passes_needed(search.high - search.low, weights.size)
       <= passes_needed(rate.total - 1, weights.size)
@@ -196,11 +196,9 @@ inline fn Search.settle_ties(self, rate: Rate, weights: [Int], missing: Int) -> 
   claim 0 <= result.ties_end <= weights.size
   claim admitted(lost, result.threshold, result.ties_end) == missing
 
-  prove missing <= @above_high + lost.count(each => each == @high)
   var given = @above_high
   for at, weight in weights {
     invariant given == @above_high + lost[..at].count(each => each == @high)
-    invariant given <= missing
 
     if given >= missing { return Cutoff { threshold: @high, ties_end: at } }
     if rate.fraction(weight) == @high { given += 1 }

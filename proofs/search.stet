@@ -1,20 +1,5 @@
-// Why the search starts with the cutoff in its range, why buckets keep it there, and why there are
-// few passes.
+// Why counting fractions in buckets keeps the cutoff, and why the search takes few passes.
 part of bounded
-
-// Every fraction is from 0 to just under the total, and there's a share for each missing unit.
-proof fn the_whole_range_has_the_cutoff(search: Search, amount: Int, weights: [Int]) {
-  require can_split(weights)
-  require search.low == 0, search.high == weights.sum() - 1, search.above_high == 0
-
-  spec lost = lost_fractions(amount, weights)
-
-  claim search.has_cutoff(lost, missing_units(amount, weights))
-
-  few_units_are_missing(amount, weights)
-  prove lost.count(each => each > search.high) == 0
-  prove missing_units(amount, weights) <= lost.count(each => each >= search.low)
-}
 
 // The fractions that reach a bucket are those above it, and those in it.
 proof fn a_bucket_is_next_in_line(search: Search, lost: [Int], width: Int, bucket: Int) {
