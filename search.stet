@@ -74,7 +74,8 @@ inline fn run_search(rate: Rate, weights: [Int], missing: Int) -> Search {
   proved require rate.total == weights.sum() and missing == missing_units(rate.amount, weights)
   spec lost = lost_fractions(rate.amount, weights)
 
-  claim result.has_cutoff(lost, missing) and result.is_done(missing)
+  claim result.has_cutoff(lost, missing)
+  claim result.low == result.high or result.above_high == missing
 
   proof few_units_are_missing(rate.amount, weights)
   var search = Search { low: 0, high: rate.total - 1, above_high: 0 }
@@ -192,7 +193,7 @@ inline fn Search.settle_ties(self, rate: Rate, weights: [Int], missing: Int) -> 
   proved require rate.total == weights.sum()
   spec lost = lost_fractions(rate.amount, weights)
 
-  proved require @has_cutoff(lost, missing) and @is_done(missing)
+  proved require @has_cutoff(lost, missing) and (@low == @high or @above_high == missing)
   claim 0 <= result.ties_end <= weights.size
   claim admitted(lost, result.threshold, result.ties_end) == missing
 
